@@ -1,0 +1,14 @@
+# Notes
+
+## Open questions
+- **Can a string bend?** SPEC.md speaks of line segments, so a string is one straight segment between its two ends. A bent string has to be shared as several legs, and each leg has its own number.
+- **How small is the plotter?** SPEC.md gives no size, so the caller names one in bytes.
+- **What are the coordinates?** SPEC.md says only whole numbers. They're signed 32-bit numbers on a flat grid, in a unit of the caller's choice.
+
+## Rules that must always hold
+1. I'm told of every recorded string that mine would cross, even if the two only touch or overlap.
+2. I'm never told of a string that mine would miss, however narrowly.
+3. No string is reported twice, however many squares it passes through.
+4. A suggested shift crosses no recorded string, and is parallel to my string and just as long.
+5. The index is never larger than my plotter's room, and no string is dropped or moved to make it fit.
+6. An index that was damaged on its way to my plotter is refused, and doesn't crash it.
