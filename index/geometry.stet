@@ -1,0 +1,50 @@
+// Exact tests on line segments with whole-number coordinates. Nothing here rounds or divides.
+
+must not panic
+
+pub data Point { x: i32, y: i32 }
+
+// A straight line that includes both of its ends, which may be the same point.
+pub data Segment { start: Point, end: Point }
+
+pub fn Segment.new(start_x: i32, start_y: i32, end_x: i32, end_y: i32) -> Segment {
+  Segment { start: Point { x: start_x, y: start_y }, end: Point { x: end_x, y: end_y } }
+}
+
+// Whether the two have any point in common, so touching and overlapping both count.
+pub inline fn Segment.crosses(self, other: Segment) -> Bool {
+  boxes_meet(self, other) and reaches_line(self, other) and reaches_line(other, self)
+}
+
+// The difference between two coordinates.
+internal type Delta = Int where -(1 << 32) < it < 1 << 32
+
+internal fn Segment.dx(self) -> Delta { Int(@end.x) - @start.x }
+internal fn Segment.dy(self) -> Delta { Int(@end.y) - @start.y }
+
+// The sides of the smallest box that holds the segment.
+internal fn Segment.west(self) -> i32 { min(@start.x, @end.x) }
+internal fn Segment.east(self) -> i32 { max(@start.x, @end.x) }
+internal fn Segment.south(self) -> i32 { min(@start.y, @end.y) }
+internal fn Segment.north(self) -> i32 { max(@start.y, @end.y) }
+
+// Each comparison is hard to predict, so they're joined by & and take one branch between them.
+fn boxes_meet(a: Segment, b: Segment) -> Bool {
+  (a.west() <= b.east())
+    & (b.west() <= a.east())
+    & (a.south() <= b.north())
+    & (b.south() <= a.north())
+}
+
+// Whether the segment meets the endless line that runs through `line`.
+fn reaches_line(segment: Segment, line: Segment) -> Bool {
+  at_start = side_of(line, segment.start)
+  at_end = side_of(line, segment.end)
+  not (((at_start > 0) & (at_end > 0)) | ((at_start < 0) & (at_end < 0)))
+}
+
+// Positive for a point to the left of the line, negative to its right, and 0 on it. This can need
+// 66 bits.
+fn side_of(line: Segment, point: Point) -> i128 {
+  i128(line.dx()) * (Int(point.y) - line.start.y) - i128(line.dy()) * (Int(point.x) - line.start.x)
+}
