@@ -2,6 +2,8 @@
 
 must not panic
 
+part crossing_proof
+
 pub data Point { x: i32, y: i32 }
 
 // A straight line that includes both of its ends, which may be the same point.
@@ -13,7 +15,32 @@ pub fn Segment.new(start_x: i32, start_y: i32, end_x: i32, end_y: i32) -> Segmen
 
 // Whether the two have any point in common, so touching and overlapping both count.
 pub inline fn Segment.crosses(self, other: Segment) -> Bool {
+  claim result == share_a_point(self, other) by { tests_are_exact(self, other) }
+
   boxes_meet(self, other) and reaches_line(self, other) and reaches_line(other, self)
+}
+
+// A fraction of the way along each of two segments, over one denominator. These Ints have no limit.
+pub spec data Fractions { along_a: Int, along_b: Int, whole: Int }
+
+// Some point of a is also a point of b, whether or not its coordinates are whole numbers.
+pub spec fn share_a_point(a: Segment, b: Segment) -> Bool {
+  any at: Fractions { meet_at(a, b, at) }
+}
+
+pub spec fn meet_at(a: Segment, b: Segment, at: Fractions) -> Bool {
+  at.whole > 0
+    and 0 <= at.along_a <= at.whole
+    and 0 <= at.along_b <= at.whole
+    and mix(a.start.x, a.end.x, at.along_a, at.whole)
+      == mix(b.start.x, b.end.x, at.along_b, at.whole)
+    and mix(a.start.y, a.end.y, at.along_a, at.whole)
+      == mix(b.start.y, b.end.y, at.along_b, at.whole)
+}
+
+// The number that's along/whole of the way from start to end, multiplied by whole.
+pub spec fn mix(start: Int, end: Int, along: Int, whole: Int) -> Int {
+  start * (whole - along) + end * along
 }
 
 // The difference between two coordinates.
