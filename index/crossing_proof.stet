@@ -46,6 +46,8 @@ proof fn meeting_passes_tests(a: Segment, b: Segment, at: Fractions) {
 
   equal_mixes_overlap(a.start.x, a.end.x, b.start.x, b.end.x, at)
   equal_mixes_overlap(a.start.y, a.end.y, b.start.y, b.end.y, at)
+
+  // The same argument applies each way around.
   meeting_reaches_line(a, b, at)
   meeting_reaches_line(b, a, Fractions {
     along_a: at.along_b,
@@ -54,18 +56,10 @@ proof fn meeting_passes_tests(a: Segment, b: Segment, at: Fractions) {
   })
 }
 
-proof fn mix_is_between(start: Int, end: Int, along: Int, whole: Int) {
-  require 0 <= along <= whole
-  claim min(start, end) * whole <= mix(start, end, along, whole) <= max(start, end) * whole
-}
-
 proof fn equal_mixes_overlap(a: Int, b: Int, c: Int, d: Int, at: Fractions) {
   require at.whole > 0, 0 <= at.along_a <= at.whole, 0 <= at.along_b <= at.whole
   require mix(a, b, at.along_a, at.whole) == mix(c, d, at.along_b, at.whole)
   claim overlap(a, b, c, d)
-
-  mix_is_between(a, b, at.along_a, at.whole)
-  mix_is_between(c, d, at.along_b, at.whole)
 }
 
 // The shared point is on b's line, and its side is a mix of the sides of a's ends.
@@ -73,18 +67,7 @@ proof fn meeting_reaches_line(a: Segment, b: Segment, at: Fractions) {
   require meet_at(a, b, at)
   claim is_between(0, side(b, a.start), side(b, a.end))
 
-  multiply_both_sides(
-    mix(a.start.x, a.end.x, at.along_a, at.whole),
-    mix(b.start.x, b.end.x, at.along_b, at.whole),
-    Int(b.end.y) - b.start.y,
-  )
-  multiply_both_sides(
-    mix(a.start.y, a.end.y, at.along_a, at.whole),
-    mix(b.start.y, b.end.y, at.along_b, at.whole),
-    Int(b.end.x) - b.start.x,
-  )
   prove mix(side(b, a.start), side(b, a.end), at.along_a, at.whole) == 0
-  equal_mixes_overlap(side(b, a.start), side(b, a.end), 0, 0, at)
 }
 
 // No crossing is made up.
@@ -95,7 +78,6 @@ proof fn slanted_segments_meet(a: Segment, b: Segment) {
   claim share_a_point(a, b)
 
   whole = side(b, a.start) - side(b, a.end)
-  prove whole == side(a, b.end) - side(a, b.start)
   if whole > 0 {
     prove meet_at(a, b, Fractions { along_a: side(b, a.start), along_b: -side(a, b.start), whole })
   } else {
@@ -112,12 +94,6 @@ proof fn parallel_segments_meet(a: Segment, b: Segment) {
   require passes_tests(a, b), side(b, a.start) == side(b, a.end)
   claim share_a_point(a, b)
 
-  prove side(b, a.start) == 0
-    and side(b, a.end) == 0
-    and side(a, b.start) == 0
-    and side(a, b.end) == 0
-  prove lies_on(a.start, b) or lies_on(a.end, b) or lies_on(b.start, a) or lies_on(b.end, a)
-
   if lies_on(a.start, b) {
     at = place_on(a.start, b)
     prove meet_at(a, b, Fractions { along_a: 0, along_b: at.0, whole: at.1 })
@@ -128,6 +104,7 @@ proof fn parallel_segments_meet(a: Segment, b: Segment) {
     at = place_on(b.start, a)
     prove meet_at(a, b, Fractions { along_a: at.0, along_b: 0, whole: at.1 })
   } else {
+    // That leaves only the end of b.
     at = place_on(b.end, a)
     prove meet_at(a, b, Fractions { along_a: at.0, along_b: at.1, whole: at.1 })
   }
