@@ -1,0 +1,44 @@
+fn coded(numbers: [u32]) -> List<u8> {
+  var writer = bits.Writer()
+  write(edit writer, numbers)
+  writer.finish()
+}
+
+fn round_trip(numbers: [u32]) -> List<u32> {
+  var found = List<u32>()
+  _ = any_number(coded(numbers), 0, size_in_bits(numbers), number => {
+    found.push(u32(number))
+    false
+  })
+
+  found
+}
+
+test "a list, worked by hand" {
+  // The gaps are 2, 0 and 5, which take three bits each.
+  expect coded([2, 3, 9])[..2] == [0b010_00010, 0b101_000]
+  expect size_in_bits([2, 3, 9]) == 14
+}
+
+test "the narrowest and widest gaps read back" {
+  expect size_in_bits([]) == 0 and round_trip([]) == []
+  expect size_in_bits([0, 1, 2]) == 8 and round_trip([0, 1, 2]) == [0, 1, 2]
+  expect round_trip([0xffff_ffff]) == [0xffff_ffff]
+}
+
+test "any rising list reads back, and takes the size that was promised" (drawn: List<u32>) {
+  var numbers = drawn.sorted()
+  numbers.dedup()
+  expect round_trip(numbers) == numbers
+  expect coded(numbers).size == bits.packed_size(size_in_bits(numbers))
+}
+
+test "a search stops at the first number that passes" {
+  var last_seen = 0
+  found = any_number(coded([2, 3, 9]), 0, 14, number => {
+    last_seen = number
+    number == 3
+  })
+
+  expect found and last_seen == 3
+}
