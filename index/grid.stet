@@ -1,0 +1,86 @@
+// The squares of a quadtree, and the keys that sort them.
+//
+// One square covers the harbor, and each square has four quarters: southwest, southeast, northwest
+// and northeast. A square's key is the path of quarters that leads to it, at two bits a step, which
+// is its column and row with their bits interleaved (Z-order).
+
+import ./geometry { Segment }
+
+// A key of this many steps just fits in a bit field.
+pub const depth_limit = 28
+
+pub type Depth = Int where 0 <= it <= depth_limit
+
+// A square of level n has sides of 2^n.
+pub type Level = Int where 0 <= it <= 32
+
+// The square that covers the harbor. Every recorded string is inside it, and stops short of its
+// north and east edges.
+pub data Grid { west: i32, south: i32, level: Level }
+
+pub data Square { column: u32, row: u32, depth: Depth }
+
+pub const whole_harbor = Square { column: 0, row: 0, depth: 0 }
+
+pub fn Grid.around(strings: [Segment]) -> Grid {
+  first = strings.first() else return Grid { west: 0, south: 0, level: 0 }
+  var west = first.west(), east = first.east(), south = first.south(), north = first.north()
+  for string in strings {
+    west = min(west, string.west())
+    east = max(east, string.east())
+    south = min(south, string.south())
+    north = max(north, string.north())
+  }
+
+  Grid { west, south, level: u64(max(Int(east) - west, Int(north) - south)).bit_width() }
+}
+
+pub fn Grid.deepest(self) -> Depth { min(@level, depth_limit) }
+
+pub fn Grid.side(self, square: Square) -> Int { 1 << (@level - square.depth) }
+
+// Whether a segment has any point in a square. A square includes all four of its edges, since two
+// strings can cross between one whole number and the next.
+pub inline fn Grid.touches(self, square: Square, segment: Segment) -> Bool {
+  side = @side(square)
+  west = @west + square.column * side
+  south = @south + square.row * side
+  spans_rows = (segment.south() <= south + side) & (south <= segment.north())
+  spans_columns = (segment.west() <= west + side) & (west <= segment.east())
+  if not (spans_rows & spans_columns) { return false }
+
+  // The line has to pass as near to the center as the farthest corner is. Both distances are
+  // doubled, so that the center is on whole numbers.
+  to_center_x = 2 * (west - segment.start.x) + side
+  to_center_y = 2 * (south - segment.start.y) + side
+  off_center = i128(segment.dx()) * to_center_y - i128(segment.dy()) * to_center_x
+  off_center.abs() <= i128(segment.dx().abs() + segment.dy().abs()) * side
+}
+
+pub fn Square.quarter(self, which: Int) -> Square {
+  require 0 <= which < 4
+
+  Square {
+    column: 2 * @column + u32(which & 1),
+    row: 2 * @row + u32(which >> 1),
+    depth: @depth + 1,
+  }
+}
+
+// The key of the square's southwest corner, in a tree that's `depth` deep.
+pub fn Square.key(self, depth: Depth) -> Int {
+  Int(spread_bits(@column) | (spread_bits(@row) << 1)) * @key_count(depth)
+}
+
+// How many keys are inside the square. They're consecutive, and start at its own.
+pub fn Square.key_count(self, depth: Depth) -> Int { 1 << (2 * (depth - @depth)) }
+
+// Moves bit n to bit 2n.
+fn spread_bits(number: u32) -> u64 {
+  var spread = u64(number)
+  spread = (spread | (spread << 16)) & 0x0000_ffff_0000_ffff
+  spread = (spread | (spread << 8)) & 0x00ff_00ff_00ff_00ff
+  spread = (spread | (spread << 4)) & 0x0f0f_0f0f_0f0f_0f0f
+  spread = (spread | (spread << 2)) & 0x3333_3333_3333_3333
+  (spread | (spread << 1)) & 0x5555_5555_5555_5555
+}
