@@ -49,6 +49,9 @@ internal type Delta = Int where -(1 << 32) < it < 1 << 32
 internal fn Segment.dx(self) -> Delta { Int(@end.x) - @start.x }
 internal fn Segment.dy(self) -> Delta { Int(@end.y) - @start.y }
 
+// The longer side of the smallest box that holds the segment.
+internal fn Segment.extent(self) -> Int { max(@dx().abs(), @dy().abs()) }
+
 // The sides of the smallest box that holds the segment.
 internal fn Segment.west(self) -> i32 { min(@start.x, @end.x) }
 internal fn Segment.east(self) -> i32 { max(@start.x, @end.x) }

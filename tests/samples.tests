@@ -1,4 +1,5 @@
 // Segments for the tests to try.
+import random
 import ../index/geometry { Segment }
 
 pub const lowest: i32 = -0x8000_0000
@@ -16,4 +17,32 @@ pub fn every_segment(coordinates: [i32]) -> List<Segment> {
   }
 
   segments
+}
+
+// A box of water, and how far a string in it may run along each axis.
+pub data Waters { low: Int, high: Int, longest: Int }
+
+// In the small ones, strings often touch, overlap and lie on the edges of squares.
+pub const all_waters = [
+  Waters { low: 0, high: 15, longest: 2 },
+  Waters { low: -40, high: 40, longest: 6 },
+  Waters { low: 0, high: 63, longest: 63 },
+  Waters { low: 1_000_000, high: 1_020_000, longest: 900 },
+  Waters { low: highest - 100, high: highest, longest: 9 },
+  Waters { low: lowest, high: highest, longest: 1 << 28 },
+  Waters { low: lowest, high: highest, longest: 1 << 32 },
+]
+
+pub fn Waters.draw(self, edit rng: random.Rng) -> Segment {
+  x = rng.between(@low, @high)
+  y = rng.between(@low, @high)
+  Segment(i32(x), i32(y), @near(x, edit rng), @near(y, edit rng))
+}
+
+pub fn Waters.draw_many(self, count: Size, edit rng: random.Rng) -> List<Segment> {
+  List.filled_by(count, _ => @draw(edit rng))
+}
+
+fn Waters.near(self, coordinate: Int, edit rng: random.Rng) -> i32 {
+  i32(rng.between(max(coordinate - @longest, @low), min(coordinate + @longest, @high)))
 }
