@@ -1,0 +1,95 @@
+// An index as the bytes that a plotter holds: writing them, and reading their parts in place.
+
+import crc
+import ./bits
+import ./gaps
+import ./geometry { Segment }
+import ./grid { Grid }
+import ./layout { Header, Layout }
+import ./tree { Leaf }
+
+// The header and the layout are worked out from the bytes once, so that no query has to.
+pub type Image { pub readonly bytes: List<u8>, pub readonly header: Header, layout: Layout }
+
+// Even with no square split, the strings take `needed` bytes.
+pub data TooLarge { needed: Int, allowed: Int }
+
+TooLarge is Shown {
+  fn text(self) -> Text {
+    "the index needs at least {@needed} bytes, and may have only {@allowed}"
+  }
+}
+
+pub fn build(strings: [Segment], max_bytes: Size) -> Image fails TooLarge {
+  tested claim if succeeds { result.bytes.size <= max_bytes }
+
+  allowed = min(max_bytes, layout.max_size)
+  harbor = Grid.around(strings)
+  var longest = 0
+  for string in strings { longest = max(longest, string.extent()) }
+
+  string_count = strings.size
+  grown = tree.grow(strings, harbor, totals => {
+    Header { grid: harbor, longest: u32(longest), string_count, totals }.layout().size <= allowed
+  })
+
+  header = Header { grid: harbor, longest: u32(longest), string_count, totals: grown.totals }
+  places = header.layout()
+  if places.size > allowed { fail TooLarge { needed: places.size, allowed } }
+  Image { bytes: encode(header, strings, grown.leaves), header, layout: places }
+}
+
+fn encode(header: Header, strings: [Segment], leaves: [Leaf]) -> List<u8> {
+  places = header.layout()
+  var writer = bits.Writer()
+  header.write(edit writer)
+  for string in strings {
+    writer.put(Int(string.start.x) - header.grid.west, places.position_width)
+    writer.put(Int(string.start.y) - header.grid.south, places.position_width)
+    writer.put(string.dx() + header.longest, places.delta_width)
+    writer.put(string.dy() + header.longest, places.delta_width)
+  }
+
+  for leaf in leaves {
+    writer.put(leaf.square.key(header.totals.depth), places.keys.width)
+  }
+
+  var offset = 0
+  for leaf in leaves {
+    writer.put(offset, places.offsets.width)
+    offset += gaps.size_in_bits(leaf.numbers)
+  }
+
+  writer.put(offset, places.offsets.width)
+  for leaf in leaves { gaps.write(edit writer, leaf.numbers) }
+
+  var bytes = writer.finish()
+  bytes.store_le32(layout.checksum_at, checksum(bytes))
+  bytes
+}
+
+fn checksum(bytes: [u8]) -> u32 { crc.crc32(0, bytes[layout.checked_from..]) }
+
+pub inline fn Image.string(self, number: Int) -> Segment {
+  position_width = @layout.position_width
+  delta_width = @layout.delta_width
+  position_at = layout.strings_start + number * @layout.string_width
+  delta_at = position_at + 2 * position_width
+  x = @header.grid.west + bits.read(@bytes, position_at, position_width)
+  y = @header.grid.south + bits.read(@bytes, position_at + position_width, position_width)
+  dx = bits.read(@bytes, delta_at, delta_width) - @header.longest
+  dy = bits.read(@bytes, delta_at + delta_width, delta_width) - @header.longest
+  Segment(i32(x), i32(y), i32(x + dx), i32(y + dy))
+}
+
+// The key of the square at this place in the sorted list.
+pub inline fn Image.key(self, place: Int) -> Int { @layout.keys.read(@bytes, place) }
+
+// Whether the number of any string in the square at this place passes the test.
+pub inline fn Image.any_listed(self, place: Int, passes: fn(Int) -> Bool) -> Bool {
+  gaps.any_number(@bytes, @list_start(place), @list_start(place + 1), passes)
+}
+
+fn Image.list_start(self, place: Int) -> Int {
+  @layout.lists_start + @layout.offsets.read(@bytes, place)
+}

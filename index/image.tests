@@ -1,0 +1,55 @@
+import random
+import ../tests/samples { Waters, all_waters, highest, lowest }
+
+test "an index of one string, worked by hand" {
+  bytes = build([Segment(-1, 5, 2, 4)], 100).bytes
+  expect bytes[..4] == "HBL1".bytes and bytes.load_le32(4) == crc.crc32(0, bytes[8..])
+  expect bytes[8..32].load_le32s(word => word) == [0xffff_ffff, 4, 3, 1, 1, 6]
+  expect bytes[32..34] == [2, 0]
+
+  // The string is 0, 1, 3 + 3 and -1 + 3. The one key has no bits, the offsets are 0 and 6, and the
+  // list is six zero bits.
+  expect bytes.load_le16(34) == 0b110_000_010_110_01_00
+  expect bytes[36..] == [0; 9]
+}
+
+test "every string, key and list reads back" (seed: Int) {
+  var rng = random.new(seed)
+  for waters in all_waters {
+    strings = waters.draw_many(rng.below(150), edit rng)
+    image = build(strings, 1 << 20)
+    expect image.bytes.size == image.layout.size
+    for number, string in strings { expect image.string(number) == string }
+    for place, leaf in tree.grow(strings, Grid.around(strings), _ => true).leaves {
+      var numbers = List<u32>()
+      _ = image.any_listed(place, number => {
+        numbers.push(u32(number))
+        false
+      })
+
+      expect numbers == leaf.numbers
+      expect image.key(place) == leaf.square.key(image.header.totals.depth)
+    }
+  }
+}
+
+test "the longest strings read back" {
+  strings = [Segment(lowest, highest, highest, lowest), Segment(highest, lowest, lowest, highest)]
+  image = build(strings, 100)
+  expect image.string(0) == strings[0] and image.string(1) == strings[1]
+}
+
+test "every budget is kept, and only one that's too small for a single square is refused" {
+  var rng = random.new(1)
+  strings = Waters { low: 0, high: 1023, longest: 15 }.draw_many(100, edit rng)
+
+  // The header, 30 bits for each string, two offsets, a list of 1-bit gaps, and the padding.
+  needed = 34 + (100 * 30 + 2 * 7 + 5 + 100).ceil_div(8) + 8
+  expect build(strings, 0) fails TooLarge { needed, allowed: 0 }
+  expect build(strings, needed - 1) fails TooLarge { needed, allowed: needed - 1 }
+  expect build(strings, needed).header.totals.square_count == 1
+
+  roomy = build(strings, 1 << 20).bytes
+  expect roomy.size > needed and build(strings, roomy.size).bytes == roomy
+  for budget in needed..roomy.size { expect build(strings, budget).bytes.size <= budget }
+}

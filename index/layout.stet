@@ -1,0 +1,87 @@
+// The format of an index. It's one run of bit fields, lowest bit first, and is searched as it is.
+//
+//   32 bits   "HBL1"
+//   32 bits   the CRC-32 of all the bytes after it
+//   32 bits   each of the grid's west and south, longest, string_count, square_count and list_bits
+//   8 bits    each of the grid's level, and depth
+//   strings   for each string, its start's x and y from the grid's corner, and dx and dy plus longest
+//   keys      for each square, its key. These rise from 0, and a square ends where the next begins
+//   offsets   for each square, the bit in `lists` where its list starts, and then list_bits
+//   lists     for each square, the numbers of the strings that touch it (gaps.stet)
+//   padding   zeros up to a whole byte, and then 8 bytes more
+//
+// The fields of each table are only as wide as the header's numbers call for.
+
+import ./bits { Width }
+import ./grid { Grid }
+import ./tree { Totals }
+
+pub const signature: u32 = 0x314c_4248
+pub const checksum_at = 4
+pub const checked_from = 8
+pub const header_size = 34
+
+// In an index of up to this many bytes, any count of bits fits in the header's 32.
+pub const max_size = 1 << 29
+
+pub data Header {
+  grid: Grid,
+  longest: u32,  // No string runs farther than this along either axis.
+  string_count: Size,
+  totals: Totals,
+}
+
+pub fn Header.write(self, edit writer: bits.Writer) {
+  writer.put(signature, 32)
+  writer.put(0, 32)  // The checksum is filled in last.
+  writer.put(u32.wrap(@grid.west), 32)
+  writer.put(u32.wrap(@grid.south), 32)
+  writer.put(@longest, 32)
+  writer.put(@string_count, 32)
+  writer.put(@totals.square_count, 32)
+  writer.put(@totals.list_bits, 32)
+  writer.put(@grid.level, 8)
+  writer.put(@totals.depth, 8)
+}
+
+// Where a table starts, in bits, and the width of its fields.
+pub data Table { start: Size, width: Width }
+
+pub inline fn Table.read(self, bytes: [u8], index: Int) -> bits.Field {
+  bits.read(bytes, @start + index * @width, @width)
+}
+
+// Where everything is in an index. Its size is in bytes, and the rest in bits.
+pub data Layout {
+  position_width: Width,
+  delta_width: Width,
+  string_width: Size,
+  keys: Table,
+  offsets: Table,
+  lists_start: Size,
+  size: Size,
+}
+
+pub const strings_start = 8 * header_size
+
+pub fn Header.layout(self) -> Layout {
+  delta_width = bits.width_of(2 * Int(@longest))
+  string_width = 2 * (@grid.level + delta_width)
+  keys = Table { start: strings_start + @string_count * string_width, width: 2 * @totals.depth }
+  offsets = Table {
+    start: keys.start + @totals.square_count * keys.width,
+    width: bits.width_of(@totals.list_bits),
+  }
+
+  lists_start = offsets.start + (@totals.square_count + 1) * offsets.width
+  size = bits.packed_size(lists_start + @totals.list_bits)
+  Layout {
+    position_width: @grid.level,
+    delta_width,
+    string_width,
+    keys,
+    offsets,
+    lists_start,
+    size,
+  }
+}
