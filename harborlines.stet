@@ -1,8 +1,57 @@
 // Tells a small chart plotter which strings of lobster traps a new string would cross.
+//
+// A string is a straight segment, and its number is its position in the list that the chart was
+// built from. The strings and a linear quadtree of them are packed into one run of bytes, which
+// queries read in place.
 
 pub module
 
 import ./index/geometry
+import ./index/image { Image }
+import ./index/search
 
 pub type Point = geometry.Point
 pub type Segment = geometry.Segment
+pub type TooLarge = image.TooLarge
+
+// The strings that a harbor's crews have shared. To add or remove one, build a new chart.
+pub type Chart { image: Image }
+
+// Makes a chart of at most max_bytes. Less room means fewer squares and slower queries, but never a
+// different answer. It fails only if there's no room for the strings in a single square.
+pub fn build(strings: [Segment], max_bytes: Size) -> Chart fails TooLarge {
+  Chart { image: image.build(strings, max_bytes) }
+}
+
+// The whole index, with its strings.
+pub fn Chart.bytes(self) -> [u8] { @image.bytes }
+
+pub fn Chart.string_count(self) -> Size { @image.header.string_count }
+
+pub fn Chart.square_count(self) -> Int { @image.header.totals.square_count }
+
+pub fn Chart.string(self, number: Int) -> Segment? {
+  if 0 <= number < @string_count() { @image.string(number) } else { none }
+}
+
+// The numbers of the strings that the proposed one would cross, touch or overlap, in rising order.
+pub fn Chart.crossings(self, proposed: Segment) -> List<u32> {
+  claim every i in 1..result.size { result[i - 1] < result[i] }
+
+  var numbers = List<u32>()
+  _ = search.any_nearby(@image, proposed, number => {
+    if @image.string(number).crosses(proposed) { numbers.push(u32(number)) }
+    false
+  })
+
+  numbers.sort()
+  numbers.dedup()
+  numbers
+}
+
+// Whether the proposed string would cross nothing. This stops at the first crossing.
+pub fn Chart.is_clear(self, proposed: Segment) -> Bool {
+  claim never allocates
+
+  not search.any_nearby(@image, proposed, number => @image.string(number).crosses(proposed))
+}

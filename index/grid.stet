@@ -67,6 +67,16 @@ pub fn Square.quarter(self, which: Int) -> Square {
   }
 }
 
+// The largest square that starts where this one ends in key order, unless that's outside `outer`.
+pub inline fn Square.next_within(self, outer: Square) -> Square? {
+  // A northeast quarter is the last of its four, so go up past those.
+  steps_up = (~(@column & @row)).trailing_zeros()
+  if steps_up >= @depth - outer.depth { return none }
+  column = @column >> steps_up
+  row = @row >> steps_up
+  Square { column: column ^ 1, row: row + (column & 1), depth: @depth - steps_up }
+}
+
 // The key of the square's southwest corner, in a tree that's `depth` deep.
 pub fn Square.key(self, depth: Depth) -> Int {
   Int(spread_bits(@column) | (spread_bits(@row) << 1)) * @key_count(depth)

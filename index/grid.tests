@@ -53,3 +53,15 @@ test "a segment touches a square exactly when it has a point inside or on an edg
     expect huge.touches(whole_harbor.quarter(0), segment) == plainly_touches(lowest, 0, segment)
   }
 }
+
+test "the next square starts where this one ends" (route: Route) {
+  outer = whole_harbor.quarter(2)
+  var square = outer
+  for which in route.first_items(depth_limit - 1) { square = square.quarter(which) }
+  end_key = square.key(depth_limit) + square.key_count(depth_limit)
+  if square.next_within(outer) is some(next) {
+    expect next.key(depth_limit) == end_key and end_key < whole_harbor.quarter(3).key(depth_limit)
+  } else {
+    expect end_key == whole_harbor.quarter(3).key(depth_limit)
+  }
+}

@@ -1,6 +1,15 @@
 // Slow and obvious versions of the package's answers, which call none of its code.
 import ../index/geometry { Point, Segment }
 
+pub fn crossings(strings: [Segment], proposed: Segment) -> List<u32> {
+  var numbers = List<u32>()
+  for number, string in strings {
+    if share_a_point(string, proposed) { numbers.push(u32(number)) }
+  }
+
+  numbers
+}
+
 // Solves for the place where the two lines meet, and asks whether that's within both segments.
 pub fn share_a_point(a: Segment, b: Segment) -> Bool {
   along_a = between(a.start, a.end)

@@ -1,0 +1,89 @@
+import random
+import ./tests/plain
+import ./tests/samples { Waters, all_waters, every_segment, highest, lowest }
+
+const roomy = 1 << 20
+
+fn expect_plain_answer(chart: Chart, strings: [Segment], proposed: Segment) {
+  expected = plain.crossings(strings, proposed)
+  expect chart.crossings(proposed) == expected
+  expect chart.is_clear(proposed) == expected.is_empty()
+}
+
+test "a chart reports what a string crosses, touches and overlaps" {
+  strings = [Segment(0, 0, 100, 0), Segment(0, 20, 100, 20), Segment(50, 40, 50, 90)]
+  chart = build(strings, roomy)
+  expect chart.crossings(Segment(50, 60, 50, 0)) == [0, 1, 2]
+  expect chart.crossings(Segment(0, 10, 100, 10)) == []
+  expect chart.string_count() == 3 and chart.string(2) == strings[2]
+  expect chart.string(3) is none and chart.string(-1) is none
+}
+
+test "an empty harbor is clear" {
+  chart = build([], roomy)
+  expect chart.crossings(Segment(0, 0, 0, 0)) == []
+  expect chart.is_clear(Segment(lowest, lowest, highest, highest))
+}
+
+test "a string that runs through many squares is reported once" {
+  var rng = random.new(1)
+  diagonal = Segment(0, 0, 1023, 1023)
+  strings = [diagonal] + Waters { low: 0, high: 1023, longest: 9 }.draw_many(1000, edit rng)
+  chart = build(strings, roomy)
+  expect chart.square_count() > 64
+  expect chart.crossings(diagonal).count(number => number == 0) == 1
+  expect_plain_answer(chart, strings, diagonal)
+}
+
+test "crossings on the edges and corners of the smallest squares are found" {
+  // There are enough copies to split every square down to a side of 1.
+  var strings = List<Segment>()
+  for _ in 0..17 {
+    strings.extend([Segment(0, 0, 1, 1), Segment(1, 2, 2, 1), Segment(3, 3, 3, 3)])
+    strings.extend([Segment(2, 0, 3, 0), Segment(0, 2, 1, 3)])
+  }
+
+  chart = build(strings, roomy)
+  expect chart.square_count() == 16
+  for proposed in every_segment([-1, 0, 1, 2, 3, 4]) {
+    expect_plain_answer(chart, strings, proposed)
+  }
+}
+
+test "a chart agrees with testing every string, whatever its budget" (seed: Int) {
+  var rng = random.new(seed)
+  for waters in all_waters {
+    strings = waters.draw_many(rng.below(300), edit rng)
+    full = build(strings, roomy)
+    least = build(strings, 0).bytes().size catch too_large { too_large.needed }
+    tight = build(strings, rng.between(least, full.bytes().size))
+    for _ in 0..10 {
+      // These run from the harbor's own size to well outside it.
+      wider = Waters {
+        low: max(waters.low - 20, lowest),
+        high: min(waters.high + 20, highest),
+        longest: waters.longest << rng.below(5),
+      }
+
+      proposed = wider.draw(edit rng)
+      expect_plain_answer(full, strings, proposed)
+      expect_plain_answer(tight, strings, proposed)
+    }
+  }
+}
+
+test "a stray position far from the harbor changes no answer" (seed: Int) {
+  var rng = random.new(seed)
+  harbor = Waters { low: -150, high: 150, longest: 20 }
+  strings = harbor.draw_many(300, edit rng)
+    + [Segment(lowest, lowest, 0, 0), Segment(highest, 5, highest, 5)]
+  chart = build(strings, roomy)
+  expect chart.square_count() > 100
+  for proposed in harbor.draw_many(20, edit rng) + strings[300..] {
+    expect_plain_answer(chart, strings, proposed)
+  }
+}
+
+test "any strings agree with testing every one" (strings: List<Segment>, proposed: Segment) {
+  expect_plain_answer(build(strings, roomy), strings, proposed)
+}
