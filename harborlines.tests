@@ -28,7 +28,7 @@ test "an empty harbor is clear" {
 test "a string that runs through many squares is reported once" {
   var rng = random.new(1)
   diagonal = Segment(0, 0, 1023, 1023)
-  strings = [diagonal] + Waters { low: 0, high: 1023, longest: 9 }.draw_many(1000, edit rng)
+  strings = [diagonal] + Waters { low: 0, high: 1023, longest: 9 }.draw_many(2000, edit rng)
   chart = build(strings, roomy)
   expect chart.square_count() > 64
   expect chart.crossings(diagonal).count(number => number == 0) == 1
@@ -38,7 +38,7 @@ test "a string that runs through many squares is reported once" {
 test "crossings on the edges and corners of the smallest squares are found" {
   // There are enough copies to split every square down to a side of 1.
   var strings = List<Segment>()
-  for _ in 0..17 {
+  for _ in 0..33 {
     strings.extend([Segment(0, 0, 1, 1), Segment(1, 2, 2, 1), Segment(3, 3, 3, 3)])
     strings.extend([Segment(2, 0, 3, 0), Segment(0, 2, 1, 3)])
   }
@@ -53,7 +53,7 @@ test "crossings on the edges and corners of the smallest squares are found" {
 test "a chart agrees with testing every string, whatever its budget" (seed: Int) {
   var rng = random.new(seed)
   for waters in all_waters {
-    strings = waters.draw_many(rng.below(300), edit rng)
+    strings = waters.draw_many(rng.below(600), edit rng)
     full = build(strings, roomy)
     least = build(strings, 0).bytes().size catch too_large { too_large.needed }
     tight = build(strings, rng.between(least, full.bytes().size))
@@ -75,11 +75,11 @@ test "a chart agrees with testing every string, whatever its budget" (seed: Int)
 test "a stray position far from the harbor changes no answer" (seed: Int) {
   var rng = random.new(seed)
   harbor = Waters { low: -150, high: 150, longest: 20 }
-  strings = harbor.draw_many(300, edit rng)
+  strings = harbor.draw_many(600, edit rng)
     + [Segment(lowest, lowest, 0, 0), Segment(highest, 5, highest, 5)]
   chart = build(strings, roomy)
   expect chart.square_count() > 100
-  for proposed in harbor.draw_many(20, edit rng) + strings[300..] {
+  for proposed in harbor.draw_many(20, edit rng) + strings[600..] {
     expect_plain_answer(chart, strings, proposed)
   }
 }

@@ -16,7 +16,7 @@ test "an index of one string, worked by hand" {
 test "every string, key and list reads back" (seed: Int) {
   var rng = random.new(seed)
   for waters in all_waters {
-    strings = waters.draw_many(rng.below(150), edit rng)
+    strings = waters.draw_many(rng.below(300), edit rng)
     image = build(strings, 1 << 20)
     expect image.bytes.size == image.layout.size
     for number, string in strings { expect image.string(number) == string }

@@ -4,8 +4,9 @@ import ./gaps
 import ./geometry { Segment }
 import ./grid { Depth, Grid, Square, whole_harbor }
 
-// A square is split if it has more short strings than this.
-const crowd_limit = 16
+// A square is split if it has more short strings than this. In bench/, a lower limit makes the
+// index larger and queries no faster.
+const crowd_limit = 32
 
 // A square that isn't split, and the rising numbers of the strings that touch it.
 pub data Leaf { square: Square, numbers: List<u32> }

@@ -10,7 +10,7 @@ test "the leaves cover the grid in key order, and each lists just the strings th
 ) {
   var rng = random.new(seed)
   for waters in all_waters {
-    strings = waters.draw_many(rng.below(150), edit rng)
+    strings = waters.draw_many(rng.below(300), edit rng)
     harbor = Grid.around(strings)
     tree = grown(strings, max_squares: rng.between(1, 60))
     var next_key = 0
