@@ -13,6 +13,7 @@ import ./index/search
 pub type Point = geometry.Point
 pub type Segment = geometry.Segment
 pub type TooLarge = image.TooLarge
+pub type Damaged = image.Damaged
 
 // The strings that a harbor's crews have shared. To add or remove one, build a new chart.
 pub type Chart { image: Image }
@@ -23,7 +24,10 @@ pub fn build(strings: [Segment], max_bytes: Size) -> Chart fails TooLarge {
   Chart { image: image.build(strings, max_bytes) }
 }
 
-// The whole index, with its strings.
+// Makes a chart from another's bytes, and keeps them as they are.
+pub fn load(take bytes: List<u8>) -> Chart fails Damaged { Chart { image: image.load(bytes) } }
+
+// The whole index, with its strings, to save or send to a plotter.
 pub fn Chart.bytes(self) -> [u8] { @image.bytes }
 
 pub fn Chart.string_count(self) -> Size { @image.header.string_count }

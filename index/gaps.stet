@@ -36,6 +36,15 @@ pub inline fn any_number(bytes: [u8], start: Int, end: Int, passes: fn(Int) -> B
   false
 }
 
+// Whether the bits start..end are a list, and all of its numbers are below the limit.
+pub fn is_valid(bytes: [u8], start: Int, end: Int, limit: Int) -> Bool {
+  if start == end { return true }
+  gap_bits = end - start - prefix_bits
+  gap_bits > 0
+    and gap_bits % (bits.read(bytes, start, prefix_bits) + 1) == 0
+    and not any_number(bytes, start, end, number => number >= limit)
+}
+
 fn gap_before(numbers: [u32], i: Int) -> u32 {
   if i == 0 { numbers[0] } else { numbers[i] - numbers[i - 1] - 1 }
 }

@@ -35,6 +35,12 @@ pub fn Grid.around(strings: [Segment]) -> Grid {
   Grid { west, south, level: u64(max(Int(east) - west, Int(north) - south)).bit_width() }
 }
 
+// Whether a recorded string could have an end here.
+pub fn Grid.has_point(self, x: Int, y: Int) -> Bool {
+  side = @side(whole_harbor)
+  @west <= x < min(@west + side, 1 << 31) and @south <= y < min(@south + side, 1 << 31)
+}
+
 pub fn Grid.deepest(self) -> Depth { min(@level, depth_limit) }
 
 pub fn Grid.side(self, square: Square) -> Int { 1 << (@level - square.depth) }

@@ -70,7 +70,74 @@ fn encode(header: Header, strings: [Segment], leaves: [Leaf]) -> List<u8> {
 
 fn checksum(bytes: [u8]) -> u32 { crc.crc32(0, bytes[layout.checked_from..]) }
 
+pub type Damaged = not_an_index | wrong_size | wrong_checksum | malformed
+
+Damaged is Shown {
+  fn text(self) -> Text {
+    match self {
+      :not_an_index => "this isn't an index, or is in another version of the format"
+      :wrong_size => "the index isn't the size that its header gives"
+      :wrong_checksum => "the index doesn't match its checksum"
+      :malformed => "the index has a number that's out of range or out of order"
+    }
+  }
+}
+
+// Checks all that a query relies on to stay in bounds. It doesn't check that each string is listed
+// in the right squares, which is left to the checksum.
+pub fn load(take bytes: List<u8>) -> Image fails Damaged {
+  if bytes.le32(0) != layout.signature { fail :not_an_index }
+  if bytes.size < layout.header_size { fail :wrong_size }
+  header = Header.read(bytes) else fail :malformed
+  places = header.layout()
+  if bytes.size != places.size { fail :wrong_size }
+  if bytes.load_le32(layout.checksum_at) != checksum(bytes) { fail :wrong_checksum }
+
+  image = Image { bytes, header, layout: places }
+  if not (image.has_valid_strings() and image.has_valid_keys() and image.has_valid_lists()) {
+    fail :malformed
+  }
+
+  image
+}
+
+fn Image.has_valid_strings(self) -> Bool {
+  harbor = @header.grid
+  for number in 0..@header.string_count {
+    (x, y, dx, dy) = @string_fields(number)
+    if not (harbor.has_point(x, y) and harbor.has_point(x + dx, y + dy)) { return false }
+  }
+
+  true
+}
+
+fn Image.has_valid_keys(self) -> Bool {
+  for place in 1..@header.totals.square_count {
+    if @key(place - 1) >= @key(place) { return false }
+  }
+
+  @key(0) == 0
+}
+
+fn Image.has_valid_lists(self) -> Bool {
+  lists_end = @layout.lists_start + @header.totals.list_bits
+  for place in 0..@header.totals.square_count {
+    start = @list_start(place)
+    end = @list_start(place + 1)
+    if not (start <= end <= lists_end and gaps.is_valid(@bytes, start, end, @header.string_count)) {
+      return false
+    }
+  }
+
+  @list_start(0) == @layout.lists_start and @list_start(@header.totals.square_count) == lists_end
+}
+
 pub inline fn Image.string(self, number: Int) -> Segment {
+  (x, y, dx, dy) = @string_fields(number)
+  Segment(i32(x), i32(y), i32(x + dx), i32(y + dy))
+}
+
+inline fn Image.string_fields(self, number: Int) -> (Int, Int, Int, Int) {
   position_width = @layout.position_width
   delta_width = @layout.delta_width
   position_at = layout.strings_start + number * @layout.string_width
@@ -79,7 +146,7 @@ pub inline fn Image.string(self, number: Int) -> Segment {
   y = @header.grid.south + bits.read(@bytes, position_at + position_width, position_width)
   dx = bits.read(@bytes, delta_at, delta_width) - @header.longest
   dy = bits.read(@bytes, delta_at + delta_width, delta_width) - @header.longest
-  Segment(i32(x), i32(y), i32(x + dx), i32(y + dy))
+  (x, y, dx, dy)
 }
 
 // The key of the square at this place in the sorted list.

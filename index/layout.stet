@@ -13,7 +13,7 @@
 // The fields of each table are only as wide as the header's numbers call for.
 
 import ./bits { Width }
-import ./grid { Grid }
+import ./grid { Grid, Level }
 import ./tree { Totals }
 
 pub const signature: u32 = 0x314c_4248
@@ -42,6 +42,29 @@ pub fn Header.write(self, edit writer: bits.Writer) {
   writer.put(@totals.list_bits, 32)
   writer.put(@grid.level, 8)
   writer.put(@totals.depth, 8)
+}
+
+// Returns none if a number is one that no index has.
+pub fn Header.read(bytes: [u8]) -> Header? {
+  require bytes.size >= header_size
+
+  harbor = Grid {
+    west: i32.wrap(bytes.load_le32(8)),
+    south: i32.wrap(bytes.load_le32(12)),
+    level: try Level.of(bytes[32]),
+  }
+
+  string_count = bytes.load_le32(20)
+  square_count = bytes.load_le32(24)
+  list_bits = bytes.load_le32(28)
+  depth = bytes[33]
+  if depth > harbor.deepest() or not (1 <= square_count <= 1 << (2 * Int(depth))) { return none }
+
+  // Each string is in a list. Without this, a few bytes could stand for billions of strings.
+  if string_count > list_bits { return none }
+
+  totals = Totals { square_count, depth, list_bits }
+  Header { grid: harbor, longest: bytes.load_le32(16), string_count, totals }
 }
 
 // Where a table starts, in bits, and the width of its fields.

@@ -1,0 +1,97 @@
+import crc
+import harborlines { Chart, Segment, build, load }
+import random
+import ./plain
+import ./samples { Waters, all_waters, highest, lowest }
+
+// At the top of the range, a string that's moved a little has no valid coordinates.
+const waters = Waters { low: highest - 200, high: highest, longest: 12 }
+
+fn sample_bytes() -> List<u8> {
+  var rng = random.new(1)
+  chart = build(waters.draw_many(140, edit rng), 4096)
+  expect chart.square_count() > 4
+  copy chart.bytes()
+}
+
+fn with_bit_flipped(take bytes: List<u8>, bit: Int) -> List<u8> {
+  bytes[bit / 8] ^= u8(1) << (bit % 8)
+  bytes
+}
+
+fn with_new_checksum(take bytes: List<u8>) -> List<u8> {
+  bytes.store_le32(4, crc.crc32(0, bytes[8..]))
+  bytes
+}
+
+// Returns whether the bytes were accepted. If so, no query may panic or report a false crossing.
+fn try_queries(take bytes: List<u8>) -> Bool {
+  chart = load(bytes) catch _ { return false }
+  strings =
+    List.filled_by(chart.string_count(), number => chart.string(number) else panic("it's counted"))
+  for proposed in [Segment(lowest, lowest, highest, highest)] + strings.first_items(3) {
+    expect chart.crossings(proposed).all(number => plain.share_a_point(strings[number], proposed))
+  }
+
+  true
+}
+
+test "a loaded chart has the same strings and gives the same answers" (seed: Int) {
+  var rng = random.new(seed)
+  for source in all_waters {
+    strings = source.draw_many(rng.below(300), edit rng)
+    chart = load(build(strings, 1 << 20).bytes())
+    expect chart.string_count() == strings.size
+    for number, string in strings { expect chart.string(number) == string }
+    for proposed in source.draw_many(5, edit rng) {
+      expect chart.crossings(proposed) == plain.crossings(strings, proposed)
+    }
+  }
+}
+
+test "charts whose fields have no bits load" {
+  expect load(build([], 100).bytes()).string_count() == 0
+  spot = Segment(5, 5, 5, 5)
+  expect load(build([spot, spot], 100).bytes()).crossings(spot) == [0, 1]
+}
+
+test "a failure says what's wrong" {
+  bytes = sample_bytes()
+  expect load("a tide table".bytes) fails :not_an_index
+  expect load(bytes + [0]) fails :wrong_size
+  expect load(with_bit_flipped(bytes, 8 * 100)) fails :wrong_checksum
+  expect load(with_new_checksum(with_bit_flipped(bytes, 8 * 32 + 7))) fails :malformed
+}
+
+test "an index that's cut short anywhere is refused" {
+  bytes = sample_bytes()
+  for size in 0..4 { expect load(bytes[..size]) fails :not_an_index }
+  for size in 4..bytes.size { expect load(bytes[..size]) fails :wrong_size }
+}
+
+test "an index with any one bit flipped is refused" {
+  bytes = sample_bytes()
+  for bit in 0..8 * bytes.size { expect not try_queries(with_bit_flipped(bytes, bit)) }
+}
+
+test "a flipped bit under a forged checksum can't crash a query" {
+  bytes = sample_bytes()
+  var accepted = 0
+  for bit in 64..8 * bytes.size {
+    accepted += Int(try_queries(with_new_checksum(with_bit_flipped(bytes, bit))))
+  }
+
+  expect 0 < accepted < 8 * bytes.size - 64
+}
+
+test "nor can several changed bytes" (changes: List<(u16, u8)>) {
+  var bytes = sample_bytes()
+  for (at, value) in changes { bytes[bytes.size - 1 - at % bytes.size] = value }
+  _ = try_queries(with_new_checksum(bytes))
+}
+
+test "a tiny index can't stand for billions of strings or squares" {
+  var bytes = copy build([], 100).bytes()
+  bytes.store_le32(each(20, 24), 0xffff_ffff)
+  expect load(with_new_checksum(bytes)) fails :malformed
+}
