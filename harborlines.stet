@@ -9,9 +9,12 @@ pub module
 import ./index/geometry
 import ./index/image { Image }
 import ./index/search
+import ./index/shifts
 
 pub type Point = geometry.Point
 pub type Segment = geometry.Segment
+pub type Shift = shifts.Shift
+pub type Step = shifts.Step
 pub type TooLarge = image.TooLarge
 pub type Damaged = image.Damaged
 
@@ -57,5 +60,14 @@ pub fn Chart.crossings(self, proposed: Segment) -> List<u32> {
 pub fn Chart.is_clear(self, proposed: Segment) -> Bool {
   claim never allocates
 
-  not search.any_nearby(@image, proposed, number => @image.string(number).crosses(proposed))
+  search.find_crossed(@image, proposed) is none
+}
+
+// The nearest clear place for the proposed string, or none if every shift that's tried is blocked.
+// It tries the string where it is, and then each multiple of step up to max_distance, to starboard
+// and then to port. A shift is at right angles to the string, rounded to whole coordinates.
+pub fn Chart.find_clear_shift(self, proposed: Segment, step: Step, max_distance: u32) -> Shift? {
+  claim never allocates
+
+  shifts.find_clear(@image, proposed, step, max_distance)
 }

@@ -54,6 +54,11 @@ fn measure(string_count: Size, max_bytes: Size) {
     )
     bench.time("crossings", proposals, proposed => chart.crossings(proposed))
     bench.time("is_clear", proposals, proposed => chart.is_clear(proposed))
+    bench.time(
+      "shift",
+      proposals,
+      proposed => chart.find_clear_shift(proposed, step: 50, max_distance: 2_000),
+    )
   })
 
   Console.print(report.text())

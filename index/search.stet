@@ -7,6 +7,17 @@ import ./geometry { Segment }
 import ./grid { Square }
 import ./image { Image }
 
+// One of the strings that the segment crosses, if there are any.
+pub fn find_crossed(image: Image, segment: Segment) -> Segment? {
+  var latest = segment
+  is_found = any_nearby(image, segment, number => {
+    latest = image.string(number)
+    latest.crosses(segment)
+  })
+
+  if is_found { latest } else { none }
+}
+
 // Whether any string that shares a square with the segment passes the test, which is given the
 // string's number. A string is tested once for each square that they share.
 pub inline fn any_nearby(image: Image, segment: Segment, passes: fn(Int) -> Bool) -> Bool {

@@ -10,6 +10,29 @@ pub fn crossings(strings: [Segment], proposed: Segment) -> List<u32> {
   numbers
 }
 
+// The segment moved to its right, or to its left if the distance is negative. This uses no floats.
+pub fn shifted(segment: Segment, distance: Int) -> Segment? {
+  along = if segment.start == segment.end {
+    Vector { x: 0, y: 1 }
+  } else {
+    between(segment.start, segment.end)
+  }
+
+  length_squared = along.x * along.x + along.y * along.y
+  dx = over_root(along.y * distance, length_squared)
+  dy = over_root(-along.x * distance, length_squared)
+  start = Point { x: try i32.of(segment.start.x + dx), y: try i32.of(segment.start.y + dy) }
+  end = Point { x: try i32.of(segment.end.x + dx), y: try i32.of(segment.end.y + dy) }
+  Segment { start, end }
+}
+
+// The whole number that's nearest to numerator / sqrt(square).
+fn over_root(numerator: i128, square: i128) -> Int {
+  var nearest = 0
+  while square * (2 * nearest + 1) * (2 * nearest + 1) <= 4 * numerator * numerator { nearest += 1 }
+  if numerator < 0 { -nearest } else { nearest }
+}
+
 // Solves for the place where the two lines meet, and asks whether that's within both segments.
 pub fn share_a_point(a: Segment, b: Segment) -> Bool {
   along_a = between(a.start, a.end)

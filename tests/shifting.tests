@@ -1,0 +1,96 @@
+import harborlines { Segment, Shift, Step, build }
+import random
+import ./plain
+import ./samples { all_waters, highest, lowest }
+
+fn shift_among(strings: [Segment], proposed: Segment, step: Step, max_distance: u32) -> Shift? {
+  build(strings, 1 << 20).find_clear_shift(proposed, step, max_distance)
+}
+
+const northward = Segment(0, 0, 0, 100)
+
+test "a string that's already clear stays where it is" {
+  expect shift_among([Segment(1, 0, 1, 100)], northward, 5, 0)
+    == Shift { distance: 0, string: northward }
+}
+
+test "the nearer side wins, and touching an end isn't clear" {
+  shift = shift_among([Segment(-10, 50, 30, 50)], northward, 5, 100)
+  expect shift == Shift { distance: -15, string: Segment(-15, 0, -15, 100) }
+}
+
+test "a tie goes to starboard, whichever way the string heads" {
+  across = [Segment(-7, 50, 7, 50)]
+  expect shift_among(across, northward, 10, 10)?.string == Segment(10, 0, 10, 100)
+  expect shift_among(across, Segment(0, 100, 0, 0), 10, 10)?.string == Segment(-10, 100, -10, 0)
+  expect shift_among(across, Segment(0, 50, 0, 50), 10, 10)?.string == Segment(10, 50, 10, 50)
+}
+
+test "a shift may go as far as max_distance, and no farther" {
+  across = [Segment(-25, 50, 25, 50)]
+  expect shift_among(across, northward, 10, 30)?.distance == 30
+  expect shift_among(across, northward, 10, 29) is none
+  expect shift_among(across, northward, 31, 30) is none
+}
+
+test "a slanted string moves at right angles to itself" {
+  slanted = Segment(0, 0, 30, 40)
+  expect shift_among([slanted], slanted, 10, 10)?.string == Segment(8, -6, 38, 34)
+  expect shift_among([slanted], slanted, 1, 10)?.string == Segment(1, -1, 31, 39)
+}
+
+test "a shift never leaves the range of coordinates" {
+  on_the_edge = Segment(highest, 0, highest, 9)
+  expect shift_among([on_the_edge], on_the_edge, 1, 5)?.distance == -1
+  expect shift_among([on_the_edge], on_the_edge, 0xffff_ffff, 0xffff_ffff)?.string
+    == Segment(lowest, 0, lowest, 9)
+
+  corner_to_corner = Segment(lowest, lowest, highest, highest)
+  expect shift_among([corner_to_corner], corner_to_corner, 1, 0xffff_ffff) is none
+}
+
+test "a suggestion is the nearest shift that crosses nothing, and there's one if any is clear" (
+  seed: Int,
+) {
+  var rng = random.new(seed)
+  for waters in all_waters {
+    strings = waters.draw_many(rng.below(200), edit rng)
+    chart = build(strings, 1 << 20)
+    for proposed in waters.draw_many(4, edit rng) {
+      step = rng.between(1, 9)
+      max_distance = rng.below(10 * step)
+      clear = plain_clear_shifts(strings, proposed, step, max_distance)
+      nearest = clear.min_by(shift => (shift.distance.abs(), -shift.distance))
+      expect chart.find_clear_shift(proposed, u32(step), u32(max_distance)) == nearest
+    }
+  }
+}
+
+fn plain_clear_shifts(
+  strings: [Segment],
+  proposed: Segment,
+  step: Int,
+  max_distance: Int,
+) -> List<Shift> {
+  var clear = List<Shift>()
+  for distance in -max_distance..=max_distance {
+    if distance % step != 0 { continue }
+    string = plain.shifted(proposed, distance) else continue
+    if plain.crossings(strings, string).is_empty() { clear.push(Shift { distance, string }) }
+  }
+
+  clear
+}
+
+test "no suggestion crosses a recorded string, however far it goes" (seed: Int) {
+  var rng = random.new(seed)
+  for waters in all_waters {
+    strings = waters.draw_many(300, edit rng)
+    chart = build(strings, 1 << 20)
+    for proposed in strings[..5] {
+      step = u32(rng.between(1, 4) * (waters.longest / 16 + 1))
+      shift = chart.find_clear_shift(proposed, step, 0xffff_ffff) else continue
+      expect plain.crossings(strings, shift.string) == []
+    }
+  }
+}
