@@ -44,9 +44,12 @@ pub fn Chart.string(self, number: Int) -> Segment? {
 // The numbers of the strings that the proposed one would cross, touch or overlap, in rising order.
 pub fn Chart.crossings(self, proposed: Segment) -> List<u32> {
   claim every i in 1..result.size { result[i - 1] < result[i] }
+  claim every number in result { geometry.share_a_point(@image.string(number), proposed) }
 
   var numbers = List<u32>()
   _ = search.any_nearby(@image, proposed, number => {
+    invariant every found in numbers { @image.string(found).crosses(proposed) }
+
     if @image.string(number).crosses(proposed) { numbers.push(u32(number)) }
     false
   })
@@ -68,6 +71,14 @@ pub fn Chart.is_clear(self, proposed: Segment) -> Bool {
 // and then to port. A shift is at right angles to the string, rounded to whole coordinates.
 pub fn Chart.find_clear_shift(self, proposed: Segment, step: Step, max_distance: u32) -> Shift? {
   claim never allocates
+  claim if result is some(shift) { is_parallel_copy(shift.string, proposed) }
+  claim if result is some(shift) { -Int(max_distance) <= shift.distance <= max_distance }
 
   shifts.find_clear(@image, proposed, step, max_distance)
+}
+
+// Both ends have moved by the same amount, so the string has kept its heading and its length.
+pub spec fn is_parallel_copy(moved: Segment, original: Segment) -> Bool {
+  Int(moved.start.x) - original.start.x == Int(moved.end.x) - original.end.x
+    and Int(moved.start.y) - original.start.y == Int(moved.end.y) - original.end.y
 }
