@@ -104,8 +104,9 @@ proof fn parallel_segments_meet(a: Segment, b: Segment) {
     at = place_on(b.start, a)
     prove meet_at(a, b, Fractions { along_a: at.0, along_b: 0, whole: at.1 })
   } else {
-    // That leaves only the end of b.
     at = place_on(b.end, a)
+
+    // That leaves only the end of b.
     prove meet_at(a, b, Fractions { along_a: at.0, along_b: at.1, whole: at.1 })
   }
 }
