@@ -87,3 +87,17 @@ test "a stray position far from the harbor changes no answer" (seed: Int) {
 test "any strings agree with testing every one" (strings: List<Segment>, proposed: Segment) {
   expect_plain_answer(build(strings, roomy), strings, proposed)
 }
+
+test "twenty thousand strings fit a plotter with 200 KB, and none is lost" {
+  set_time_limit(120s)
+  var rng = random.new(1)
+  bay = Waters { low: 0, high: 250_000, longest: 2_000 }
+  strings = bay.draw_many(20_000, edit rng)
+  chart = load(build(strings, 200_000).bytes())
+  expect chart.bytes().size <= 200_000 and chart.square_count() > 1_000
+  for number, string in strings {
+    expect chart.string(number) == string and chart.crossings(string).has(u32(number))
+  }
+
+  for proposed in bay.draw_many(20, edit rng) { expect_plain_answer(chart, strings, proposed) }
+}
