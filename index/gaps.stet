@@ -24,6 +24,8 @@ pub fn write(edit writer: bits.Writer, numbers: [u32]) {
 // Whether any number in the list at bits start..end passes the test. It stops at the first that
 // does.
 pub inline fn any_number(bytes: [u8], start: Int, end: Int, passes: fn(Int) -> Bool) -> Bool {
+  require 0 <= start <= end, bits.packed_size(end) <= bytes.size
+
   if start == end { return false }
   width = bits.read(bytes, start, prefix_bits) + 1
   var at = start + prefix_bits, number = -1
@@ -38,6 +40,8 @@ pub inline fn any_number(bytes: [u8], start: Int, end: Int, passes: fn(Int) -> B
 
 // Whether the bits start..end are a list, and all of its numbers are below the limit.
 pub fn is_valid(bytes: [u8], start: Int, end: Int, limit: Int) -> Bool {
+  require 0 <= start <= end, bits.packed_size(end) <= bytes.size
+
   if start == end { return true }
   gap_bits = end - start - prefix_bits
   gap_bits > 0
