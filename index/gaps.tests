@@ -42,3 +42,10 @@ test "a search stops at the first number that passes" {
 
   expect found and last_seen == 3
 }
+
+test "a list is valid only if it's whole, and its numbers are below the limit" {
+  bytes = coded([2, 3, 9])
+  expect is_valid(bytes, 0, 14, limit: 10) and is_valid(bytes, 0, 0, limit: 0)
+  expect not is_valid(bytes, 0, 14, limit: 9)
+  for end in [3, 5, 13] { expect not is_valid(bytes, 0, end, limit: 10) }
+}
