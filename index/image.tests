@@ -53,3 +53,14 @@ test "every budget is kept, and only one that's too small for a single square is
   expect roomy.size > needed and build(strings, roomy.size).bytes == roomy
   for budget in needed..roomy.size { expect build(strings, budget).bytes.size <= budget }
 }
+
+test "failures explain themselves" {
+  too_large = TooLarge { needed: 64, allowed: 50 }
+  expect "{too_large}" == "the index needs at least 64 bytes, and may have only 50"
+  expect Damaged.all.map(damage => "{damage}") == [
+    "this isn't an index, or is in another version of the format",
+    "the index isn't the size that its header gives",
+    "the index doesn't match its checksum",
+    "the index has a number that's out of range or out of order",
+  ]
+}
