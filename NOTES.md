@@ -12,3 +12,12 @@
 4. A suggested shift crosses no recorded string, and is parallel to my string and just as long.
 5. The index is never larger than my plotter's room, and no string is dropped or moved to make it fit.
 6. An index that was damaged on its way to my plotter is refused, and doesn't crash it.
+
+## Other rules
+- A string may have no length, as a single trap does. For shifting, it's taken to head north.
+- A shift's x and y are each rounded to a whole number, so the string can land up to 0.71 of a unit from where its distance says, even past `max_distance`. It's the rounded string that's tested and returned.
+- A shift that would put an end outside the 32-bit range is skipped.
+- A shift may pass over recorded strings to reach clear bottom, and a gap that's narrower than `step` may be stepped over.
+- Clear means not touching. No margin is kept, so a suggestion can lie very near another string.
+- Identical strings are all kept, each under its own number.
+- An index is at most 512 MiB, whatever `max_bytes` is, since its header counts bits in 32-bit fields.

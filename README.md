@@ -1,2 +1,65 @@
 # harborlines
-Tells a small chart plotter which strings of lobster traps a new string would cross.
+Tells a small chart plotter which strings of lobster traps a new string would cross, and finds a parallel shift that's clear.
+
+It packs the shared strings and a linear quadtree of them into one run of bytes, within a size that you choose. The quadtree has no pointers. It's a sorted list of squares, split where strings crowd, and each square has a gap-coded list of string numbers. Queries read those bytes in place.
+
+## Using it
+Add it to your program with `stet add PATH/TO/THIS/FOLDER harbor/harborlines`.
+
+```stet
+import harbor/harborlines { Segment }
+
+fn main() {
+  // Ashore: index the shared strings. Each one's number is its position in the list.
+  shared = [Segment(0, 0, 100, 0), Segment(0, 20, 100, 20)]
+  bytes = copy harborlines.build(shared, max_bytes: 32 * 1024).bytes()
+
+  // Aboard: check a new string, and look for a clear place beside it.
+  chart = harborlines.load(bytes)
+  proposed = Segment(90, -10, 90, 50)
+  Console.print("crosses {chart.crossings(proposed)}")  // crosses [0, 1]
+  if chart.find_clear_shift(proposed, step: 5, max_distance: 50) is some(shift) {
+    Console.print("move {shift.distance} to starboard")  // move 15 to starboard
+  }
+}
+```
+
+A string is a straight `Segment` between two points. Coordinates are any `i32`, in a unit of your choice, with x to the east and y to the north. Touching and overlapping count as crossing.
+
+| Call | What it does |
+|-|-|
+| `build(strings, max_bytes)` | Makes a chart. Less room makes queries slower, and never changes an answer. It fails with `TooLarge`, which says how many bytes are needed, only if the strings don't fit in a single square. |
+| `chart.bytes()`, `load(bytes)` | Carry a chart to the plotter. `load` fails with `Damaged`. |
+| `chart.crossings(proposed)` | Returns the numbers of the strings that it would cross, once each and in rising order. |
+| `chart.is_clear(proposed)` | Says whether it would cross none. |
+| `chart.find_clear_shift(proposed, step, max_distance)` | Tries the string where it is, and then sideways at each multiple of `step`, starboard before port. Returns the first that's clear, as the moved `string` and its `distance` (negative to port), or none. |
+| `chart.string(number)`, `string_count()`, `square_count()` | Read the chart back. |
+| `a.crosses(b)` | Tests two segments, with no chart. |
+
+A chart knows only the strings that were shared, and nothing of land, depth or drift. To add or haul a string, build a new one. Its checksum catches accidents, and not forgery.
+
+demo/main.stet is a longer example, which `stet build demo/main.stet -o tmp/demo` builds. index/layout.stet describes the format.
+
+## Size and speed
+These are from bench/main.stet, on one core of an x86-64 server. Its strings are 50 to 300 m long, in decimeters, and its queries fall where they're crowded. The sizes include the strings, which would take 16 bytes each unpacked.
+
+| Strings | Budget | Bytes used | Build | `crossings` | `find_clear_shift` | Testing every string |
+|-:|-:|-:|-:|-:|-:|-:|
+| 2,000 | 32 KiB | 19,862 | 0.5 ms | 0.6 µs | 1.0 µs | 4.7 µs |
+| 20,000 | 256 KiB | 224,378 | 6 ms | 0.7 µs | 1.2 µs | 45 µs |
+| 20,000 | 180 KiB | 184,314 | 3 ms | 3.6 µs | 5.5 µs | 45 µs |
+| 1,000,000 | 16 MiB | 13,077,345 | 0.7 s | 1 to 3 µs | 2 to 3 µs | 2.2 ms |
+
+The budget covers the index. Building needs several times as much memory, and `crossings` allocates a list of what it finds. If most strings span the whole harbor or meet at one point, a query can be slower than testing every string.
+
+## What's proved
+- `crosses` is true exactly when two segments share a point, even one between whole numbers, for all coordinates. It can't overflow.
+- `crossings` reports no number twice, and each string that it reports, as the chart reads it back, shares a point with the proposed one.
+- A suggested shift is parallel to the proposed string and just as long, and the `distance` that it reports is within `max_distance`.
+- `is_clear` and `find_clear_shift` use no heap.
+
+## What's only tested
+- **That no crossing is missed, and so that a suggested shift is clear.** These are compared with a plain version that tests every string, on generated harbors with tight and roomy budgets, on the edges of squares, and at the ends of the coordinates' range.
+- That the nearest clear shift is found, and that the string moves by the distance that's reported.
+- That the index keeps to its budget, and that every string reads back as it was given.
+- That `load` refuses an index that's cut short or has a bit flipped, and that one it accepts can't crash a query. Indexes and sums that aren't proved safe are checked at run time.
