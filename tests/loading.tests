@@ -24,13 +24,19 @@ fn with_new_checksum(take bytes: List<u8>) -> List<u8> {
   bytes
 }
 
-// Returns whether the bytes were accepted. If so, no query may panic or report a false crossing.
+// Returns whether the bytes were accepted. If so, no query may panic, report a false crossing or
+// disagree with another.
 fn try_queries(take bytes: List<u8>) -> Bool {
   chart = load(bytes) catch _ { return false }
   strings =
     List.filled_by(chart.string_count(), number => chart.string(number) else panic("it's counted"))
   for proposed in [Segment(lowest, lowest, highest, highest)] + strings.first_items(3) {
-    expect chart.crossings(proposed).all(number => plain.share_a_point(strings[number], proposed))
+    crossed = chart.crossings(proposed)
+    expect crossed.all(number => plain.share_a_point(strings[number], proposed))
+    expect chart.is_clear(proposed) == crossed.is_empty()
+    if chart.find_clear_shift(proposed, step: 3, max_distance: 6) is some(shift) {
+      expect chart.is_clear(shift.string)
+    }
   }
 
   true
@@ -88,6 +94,17 @@ test "nor can several changed bytes" (changes: List<(u16, u8)>) {
   var bytes = sample_bytes()
   for (at, value) in changes { bytes[bytes.size - 1 - at % bytes.size] = value }
   _ = try_queries(with_new_checksum(bytes))
+}
+
+test "nor can a flipped bit in an index of any other shape" (seed: Int) {
+  var rng = random.new(seed)
+  for source in all_waters {
+    chart = build(source.draw_many(rng.below(120), edit rng), 1 << 20)
+    for _ in 0..4 {
+      bit = rng.between(64, 8 * chart.bytes().size - 1)
+      _ = try_queries(with_new_checksum(with_bit_flipped(chart.bytes(), bit)))
+    }
+  }
 }
 
 test "a tiny index can't stand for billions of strings or squares" {
