@@ -11,6 +11,8 @@ import ./tree { Leaf }
 // The header and the layout are worked out from the bytes once, so that no query has to.
 pub type Image { pub readonly bytes: List<u8>, pub readonly header: Header, layout: Layout }
 
+pub type Cap = Size where it <= layout.max_size
+
 // Even with no square split, the strings take `needed` bytes.
 pub data TooLarge { needed: Int, allowed: Int }
 
@@ -20,10 +22,12 @@ TooLarge is Shown {
   }
 }
 
-pub fn build(strings: [Segment], max_bytes: Size) -> Image fails TooLarge {
+// Only a test lowers the cap, so that it needn't build 512 MiB to reach it.
+pub fn build(strings: [Segment], max_bytes: Size, cap: Cap = layout.max_size) -> Image
+    fails TooLarge {
   tested claim if succeeds { result.bytes.size <= max_bytes }
 
-  allowed = min(max_bytes, layout.max_size)
+  allowed = min(max_bytes, cap)
   harbor = Grid.around(strings)
   var longest = 0
   for string in strings { longest = max(longest, string.extent()) }

@@ -54,6 +54,14 @@ test "every budget is kept, and only one that's too small for a single square is
   for budget in needed..roomy.size { expect build(strings, budget).bytes.size <= budget }
 }
 
+test "the cap holds however large the budget is" {
+  var rng = random.new(1)
+  strings = Waters { low: 0, high: 1023, longest: 15 }.draw_many(100, edit rng)
+  roomy = build(strings, 1 << 40).bytes.size
+  expect build(strings, 1 << 40, cap: roomy - 1).bytes.size < roomy
+  expect build(strings, 1 << 40, cap: 100) fails TooLarge { allowed: 100, .. }
+}
+
 test "failures explain themselves" {
   too_large = TooLarge { needed: 64, allowed: 50 }
   expect "{too_large}" == "the index needs at least 64 bytes, and may have only 50"
