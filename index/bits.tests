@@ -20,3 +20,9 @@ test "a field of any width reads back from any place in a byte" {
     expect read(bytes, before, width) == value and read(bytes, before + width, 1) == 1
   }
 }
+
+test "the fields start after the blank bytes" {
+  var writer = Writer(blank_size: 2)
+  writer.put(7, 3)
+  expect writer.finish() == [0, 0, 7, 0, 0, 0, 0, 0, 0, 0, 0]
+}

@@ -45,7 +45,7 @@ pub fn build(strings: [Segment], max_bytes: Size, cap: Cap = layout.max_size) ->
 
 fn encode(header: Header, strings: [Segment], leaves: [Leaf]) -> List<u8> {
   places = header.layout()
-  var writer = bits.Writer()
+  var writer = bits.Writer(blank_size: layout.checked_from)
   header.write(edit writer)
   for string in strings {
     writer.put(Int(string.start.x) - header.grid.west, places.position_width)
@@ -68,6 +68,7 @@ fn encode(header: Header, strings: [Segment], leaves: [Leaf]) -> List<u8> {
   for leaf in leaves { gaps.write(edit writer, leaf.numbers) }
 
   var bytes = writer.finish()
+  bytes.store_le32(0, layout.signature)
   bytes.store_le32(layout.checksum_at, checksum(bytes))
   bytes
 }

@@ -31,9 +31,8 @@ pub data Header {
   totals: Totals,
 }
 
+// This starts after the signature and the checksum, which are filled in last.
 pub fn Header.write(self, edit writer: bits.Writer) {
-  writer.put(signature, 32)
-  writer.put(0, 32)  // The checksum is filled in last.
   writer.put(u32.wrap(@grid.west), 32)
   writer.put(u32.wrap(@grid.south), 32)
   writer.put(@longest, 32)
