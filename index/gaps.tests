@@ -5,13 +5,7 @@ fn coded(numbers: [u32]) -> List<u8> {
 }
 
 fn round_trip(numbers: [u32]) -> List<u32> {
-  var found = List<u32>()
-  _ = any_number(coded(numbers), 0, size_in_bits(numbers), number => {
-    found.push(u32(number))
-    false
-  })
-
-  found
+  read(coded(numbers), 0, size_in_bits(numbers)).map(number => u32(number))
 }
 
 test "a list, worked by hand" {
@@ -35,7 +29,7 @@ test "any rising list reads back, and takes the size that was promised" (drawn: 
 
 test "a search stops at the first number that passes" {
   var last_seen = 0
-  found = any_number(coded([2, 3, 9]), 0, 14, number => {
+  found = read(coded([2, 3, 9]), 0, 14).any(number => {
     last_seen = number
     number == 3
   })

@@ -159,7 +159,7 @@ pub inline fn Image.key(self, place: Int) -> Int { @layout.keys.read(@bytes, pla
 
 // Whether the number of any string in the square at this place passes the test.
 pub inline fn Image.any_listed(self, place: Int, passes: fn(Int) -> Bool) -> Bool {
-  gaps.any_number(@bytes, @list_start(place), @list_start(place + 1), passes)
+  gaps.read(@bytes, @list_start(place), @list_start(place + 1)).any(passes)
 }
 
 fn Image.list_start(self, place: Int) -> Int {
