@@ -4,6 +4,8 @@
 // and northeast. A square's key is the path of quarters that leads to it, at two bits a step, which
 // is its column and row with their bits interleaved (Z-order).
 
+part key_proof
+
 import ./geometry { Segment }
 
 // A key of this many steps just fits in a bit field.
@@ -18,7 +20,8 @@ pub type Level = Int where 0 <= it <= 32
 // north and east edges.
 pub data Grid { west: i32, south: i32, level: Level }
 
-pub data Square { column: u32, row: u32, depth: Depth }
+pub type Square { pub readonly column: u32, pub readonly row: u32, pub readonly depth: Depth }
+  claim @column < 1 << @depth, @row < 1 << @depth
 
 pub const whole_harbor = Square { column: 0, row: 0, depth: 0 }
 
@@ -63,8 +66,23 @@ pub inline fn Grid.touches(self, square: Square, segment: Segment) -> Bool {
   off_center.abs() <= i128(segment.dx().abs() + segment.dy().abs()) * side
 }
 
+pub fn Square.new(column: u32, row: u32, depth: Depth) -> Square {
+  proved require column < 1 << depth, row < 1 << depth
+
+  Square { column, row, depth }
+}
+
 pub fn Square.quarter(self, which: Int) -> Square {
   require 0 <= which < 4
+  claim result.depth == @depth + 1, result.column / 2 == @column, result.row / 2 == @row
+  claim every outer: Square {
+    if @is_within(outer) { result.is_within(outer) }
+  } by {
+    shifts_add_up(result.column, 1, @depth - outer.depth)
+    shifts_add_up(result.row, 1, @depth - outer.depth)
+  }
+
+  claim result.path() == 4 * @path() + which by { quarter_adds_a_step(@column, @row, which) }
 
   Square {
     column: 2 * @column + u32(which & 1),
@@ -73,23 +91,61 @@ pub fn Square.quarter(self, which: Int) -> Square {
   }
 }
 
+pub spec fn Square.is_within(self, outer: Square) -> Bool {
+  steps = @depth - outer.depth
+  steps >= 0 and @column >> steps == outer.column and @row >> steps == outer.row
+}
+
 // The largest square that starts where this one ends in key order, unless that's outside `outer`.
 pub inline fn Square.next_within(self, outer: Square) -> Square? {
+  proved require @is_within(outer)
+  claim if result is some(next) { next.is_within(outer) and next.depth <= @depth }
+  claim every depth in @depth..=depth_limit {
+    @end_key(depth)
+      == if result is some(next) { next.first_key(depth) } else { outer.end_key(depth) }
+  }
+
   // A northeast quarter is the last of its four, so go up past those.
   steps_up = (~(@column & @row)).trailing_zeros()
+  proof last_quarters_end_together(self, min(steps_up, @depth - outer.depth))
   if steps_up >= @depth - outer.depth { return none }
   column = @column >> steps_up
   row = @row >> steps_up
+  proof next_quarter_follows(self, outer, steps_up)
   Square { column: column ^ 1, row: row + (column & 1), depth: @depth - steps_up }
+}
+
+// The quarters that lead to the square, as the digits of a number in base 4.
+pub spec fn Square.path(self) -> Int {
+  claim 0 <= result < 1 << (2 * @depth) by { path_fits(@column, @row, @depth) }
+
+  interleaved(@column, @row)
+}
+
+// In a tree that's `depth` deep, the square has the keys first_key..end_key.
+pub spec fn Square.first_key(self, depth: Int) -> Int { @path() << (2 * max(depth - @depth, 0)) }
+
+pub spec fn Square.end_key(self, depth: Int) -> Int {
+  (@path() + 1) << (2 * max(depth - @depth, 0))
+}
+
+pub spec fn Square.has_key(self, key: Int, depth: Int) -> Bool {
+  @first_key(depth) <= key < @end_key(depth)
 }
 
 // The key of the square's southwest corner, in a tree that's `depth` deep.
 pub fn Square.key(self, depth: Depth) -> Int {
+  claim result == @first_key(depth)
+
   Int(spread_bits(@column) | (spread_bits(@row) << 1)) * @key_count(depth)
 }
 
 // How many keys are inside the square. They're consecutive, and start at its own.
-pub fn Square.key_count(self, depth: Depth) -> Int { 1 << (2 * (depth - @depth)) }
+pub fn Square.key_count(self, depth: Depth) -> Int {
+  claim result == @end_key(depth) - @first_key(depth)
+
+  1 << (2 * (depth - @depth))
+}
 
 // Moves bit n to bit 2n.
 fn spread_bits(number: u32) -> u64 {

@@ -27,6 +27,8 @@ pub inline fn any_nearby(image: Image, segment: Segment, passes: fn(Int) -> Bool
   for start in starts {
     var square = start
     loop {
+      invariant square.is_within(start)
+
       key = square.key(depth)
       end_key = key + square.key_count(depth)
       if end_key > searched_to and image.header.grid.touches(square, segment) {
@@ -63,10 +65,10 @@ fn starting_squares(image: Image, segment: Segment) -> [Square; 4]? {
   extent = max(east - west, north - south)
   depth = min(harbor.level - u64(extent).bit_width(), image.header.totals.depth)
   level = harbor.level - depth
-  southwest = Square { column: u32(west >> level), row: u32(south >> level), depth }
-  northeast = Square { column: u32(east >> level), row: u32(north >> level), depth }
-  southeast = Square { ..southwest, column: northeast.column }
-  northwest = Square { ..southwest, row: northeast.row }
+  southwest = Square(u32(west >> level), u32(south >> level), depth)
+  northeast = Square(u32(east >> level), u32(north >> level), depth)
+  southeast = Square(northeast.column, southwest.row, depth)
+  northwest = Square(southwest.column, northeast.row, depth)
   if southeast.key(depth) < northwest.key(depth) {
     [southwest, southeast, northwest, northeast]
   } else {
