@@ -4,9 +4,10 @@
 // and northeast. A square's key is the path of quarters that leads to it, at two bits a step, which
 // is its column and row with their bits interleaved (Z-order).
 
-part key_proof
+part key_proof, touching_proof
 
-import ./geometry { Segment }
+import ./geometry { Segment, mix }
+import ./spots { Fraction, Spot, passes_through }
 
 // A key of this many steps just fits in a bit field.
 pub const depth_limit = 28
@@ -26,9 +27,18 @@ pub type Square { pub readonly column: u32, pub readonly row: u32, pub readonly 
 pub const whole_harbor = Square { column: 0, row: 0, depth: 0 }
 
 pub fn Grid.around(strings: [Segment]) -> Grid {
+  claim every string in strings { result.holds(string) }
+
   first = strings.first() else return Grid { west: 0, south: 0, level: 0 }
   var west = first.west(), east = first.east(), south = first.south(), north = first.north()
-  for string in strings {
+  for done, string in strings {
+    invariant every earlier in strings[..done] {
+      west <= earlier.west()
+        and earlier.east() <= east
+        and south <= earlier.south()
+        and earlier.north() <= north
+    }
+
     west = min(west, string.west())
     east = max(east, string.east())
     south = min(south, string.south())
@@ -44,6 +54,31 @@ pub fn Grid.has_point(self, x: Int, y: Int) -> Bool {
   @west <= x < min(@west + side, 1 << 31) and @south <= y < min(@south + side, 1 << 31)
 }
 
+pub spec fn Grid.holds(self, segment: Segment) -> Bool {
+  @has_spot(Spot { x: segment.start.x, y: segment.start.y })
+    and @has_spot(Spot { x: segment.end.x, y: segment.end.y })
+}
+
+pub spec fn Grid.has_spot(self, spot: Spot) -> Bool {
+  0 <= spot.x - @west < 1 << @level and 0 <= spot.y - @south < 1 << @level
+}
+
+pub spec fn Grid.covers(self, square: Square, spot: Spot) -> Bool {
+  level = @level - square.depth
+  level >= 0
+    and @has_spot(spot)
+    and (spot.x - @west) >> level == square.column
+    and (spot.y - @south) >> level == square.row
+}
+
+// The key that a spot on the grid has, in a tree that's `depth` deep.
+pub spec fn Grid.key_of(self, spot: Spot, depth: Int) -> Int {
+  opaque
+
+  level = max(@level - depth, 0)
+  interleaved(u32.wrap((spot.x - @west) >> level), u32.wrap((spot.y - @south) >> level))
+}
+
 pub fn Grid.deepest(self) -> Depth { min(@level, depth_limit) }
 
 pub fn Grid.side(self, square: Square) -> Int { 1 << (@level - square.depth) }
@@ -51,6 +86,12 @@ pub fn Grid.side(self, square: Square) -> Int { 1 << (@level - square.depth) }
 // Whether a segment has any point in a square. A square includes all four of its edges, since two
 // strings can cross between one whole number and the next.
 pub inline fn Grid.touches(self, square: Square, segment: Segment) -> Bool {
+  claim every spot: Spot {
+    if @covers(square, spot) and passes_through(segment, spot) { result }
+  } by {
+    covered_spot_is_reached(self, square, segment, spot)
+  }
+
   side = @side(square)
   west = @west + square.column * side
   south = @south + square.row * side

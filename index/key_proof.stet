@@ -121,3 +121,24 @@ pub proof fn inner_keys_are_within(inner: Square, outer: Square, depth: Depth) {
 
   has_the_keys_within_it(outer, inner)
 }
+
+pub proof fn has_the_keys_that_it_covers(grid: Grid, square: Square, spot: Spot, depth: Depth) {
+  require grid.has_spot(spot), square.depth <= depth <= grid.level
+  claim square.has_key(grid.key_of(spot, depth), depth) == grid.covers(square, spot)
+  claim 0 <= grid.key_of(spot, depth) < 1 << (2 * depth)
+
+  level = grid.level - depth
+  x = spot.x - grid.west
+  y = spot.y - grid.south
+  offset_splits(x, grid.level, depth, square.depth)
+  offset_splits(y, grid.level, depth, square.depth)
+  has_the_keys_within_it(square, Square { column: u32(x >> level), row: u32(y >> level), depth })
+}
+
+// The column of an offset from the grid's edge, at one depth and at a smaller one.
+pub proof fn offset_splits(offset: Int, level: Level, depth: Depth, outer_depth: Depth) {
+  require 0 <= offset < 1 << level, outer_depth <= depth <= level
+  claim offset >> (level - depth) < 1 << depth by bits
+  claim (offset >> (level - depth)) >> (depth - outer_depth)
+    == offset >> (level - outer_depth) by bits
+}
