@@ -1,8 +1,14 @@
 // Decides which squares to split, and lists the strings in each.
 
+part tree_proof
+
 import ./gaps
 import ./geometry { Segment }
-import ./grid { Depth, Grid, Square, whole_harbor }
+import ./grid {
+  Depth, Grid, Square, depth_limit, has_the_keys_that_it_covers, keys_are_in_range, offset_splits,
+  whole_harbor,
+}
+import ./spots { Spot, passes_through }
 
 // A square is split if it has more short strings than this. In bench/, a lower limit makes the
 // index larger and queries no faster.
@@ -11,25 +17,95 @@ const crowd_limit = 32
 // A square that isn't split, and the rising numbers of the strings that touch it.
 pub data Leaf { square: Square, numbers: List<u32> }
 
+// Whether the leaf lists every string that passes through its square, and only ones that exist.
+pub spec fn Leaf.lists_its_strings(self, strings: [Segment], grid: Grid) -> Bool {
+  opaque
+
+  (every number in @numbers { number < strings.size }) and every number, string in strings {
+    every spot: Spot {
+      if grid.covers(@square, spot) and passes_through(string, spot) { is_listed(@numbers, number) }
+    }
+  }
+}
+
+pub spec fn is_listed(numbers: [u32], number: Int) -> Bool {
+  any listed in numbers { listed == number }
+}
+
 // What the size of an index depends on, apart from its strings.
 pub data Totals { square_count: Int, depth: Depth, list_bits: Int }
 
 // The leaves are in order of their keys, and cover the grid exactly once.
 pub data Tree { leaves: List<Leaf>, totals: Totals }
 
+pub spec fn Tree.is_right_for(self, strings: [Segment], grid: Grid) -> Bool {
+  @totals.square_count == @leaves.size
+    and @totals.list_bits == list_bits_of(@leaves)
+    and @totals.list_bits >= strings.size
+    and @totals.depth <= grid.level
+    and tile_the_keys(@leaves, @totals.depth)
+    and every leaf in @leaves {
+      leaf.square.depth <= @totals.depth and leaf.lists_its_strings(strings, grid)
+    }
+}
+
+// Each square starts where the one before it ends, from the first key to the last.
+pub spec fn tile_the_keys(leaves: [Leaf], depth: Depth) -> Bool {
+  leaves.size > 0
+    and leaves[0].square.first_key(depth) == 0
+    and leaves[leaves.size - 1].square.end_key(depth) == 1 << (2 * depth)
+    and every i in 1..leaves.size {
+      leaves[i - 1].square.end_key(depth) == leaves[i].square.first_key(depth)
+    }
+}
+
 // Splits squares until none is crowded, or no more splits fit. The fullest go first, so that a
 // tight budget is spent where it saves the most. If nothing fits, the tree is one square.
 pub fn grow(strings: [Segment], grid: Grid, fits: fn(Totals) -> Bool) -> Tree {
+  proved require every string in strings { grid.holds(string) }
+  claim result.is_right_for(strings, grid)
+
   root = Leaf { square: whole_harbor, numbers: List.filled_by(strings.size, i => u32(i)) }
   var totals = Totals { square_count: 1, depth: 0, list_bits: gaps.size_in_bits(root.numbers) }
   var waiting = Heap.of([root], is_fuller), leaves = List<Leaf>()
   while waiting.pop(is_fuller) is some(leaf) {
+    invariant totals.square_count == waiting.size + leaves.size, totals.depth <= grid.level
+    invariant totals.list_bits == list_bits_of(waiting.items()) + list_bits_of(leaves)
+    invariant every each in waiting.items() {
+      each.square.depth <= totals.depth and each.lists_its_strings(strings, grid)
+    }
+
+    invariant every each in leaves {
+      each.square.depth <= totals.depth and each.lists_its_strings(strings, grid)
+    }
+
+    invariant every depth in totals.depth..=depth_limit {
+      every key in 0..1 << (2 * depth) {
+        owners(waiting.items(), key, depth) + owners(leaves, key, depth) == 1
+      }
+    }
+
     if is_crowded(leaf, strings, grid) {
       quarters = split(leaf, strings, grid)
       grown = totals.after_split(leaf, quarters)
       if fits(grown) {
         totals = grown
-        for quarter in take quarters { waiting.push(quarter, is_fuller) }
+        spec before = waiting.items()
+        spec added = quarters
+        for done, quarter in take quarters {
+          invariant is_permutation(waiting.items(), before + added[..done])
+
+          waiting.push(quarter, is_fuller)
+        }
+
+        prove every depth in totals.depth..=depth_limit {
+          every key in 0..1 << (2 * depth) {
+            owners(waiting.items(), key, depth) + owners(leaves, key, depth) == 1
+          }
+        } by {
+          quarters_share_out_keys(added, leaf.square, key, depth)
+        }
+
         continue
       }
     }
@@ -38,6 +114,8 @@ pub fn grow(strings: [Segment], grid: Grid, fits: fn(Totals) -> Bool) -> Tree {
   }
 
   leaves.sort_by_int(leaf => leaf.square.key(totals.depth))
+  proof sorted_leaves_tile(leaves, totals.depth)
+  proof every_string_takes_a_bit(leaves, strings, grid, totals.depth)
   Tree { leaves, totals }
 }
 
@@ -52,13 +130,30 @@ fn is_crowded(leaf: Leaf, strings: [Segment], grid: Grid) -> Bool {
 }
 
 fn split(leaf: Leaf, strings: [Segment], grid: Grid) -> List<Leaf> {
-  List.filled_by(4, which => {
-    square = leaf.square.quarter(which)
-    Leaf { square, numbers: leaf.numbers.filter(number => grid.touches(square, strings[number])) }
-  })
+  proved require leaf.lists_its_strings(strings, grid)
+  claim are_quarters(result, leaf.square)
+  claim every quarter in result { quarter.lists_its_strings(strings, grid) }
+
+  List.filled_by(4, which => leaf.quarter(which, strings, grid))
+}
+
+fn Leaf.quarter(self, which: Int, strings: [Segment], grid: Grid) -> Leaf {
+  claim result.square == @square.quarter(which)
+  claim if @lists_its_strings(strings, grid) { result.lists_its_strings(strings, grid) }
+
+  square = @square.quarter(which)
+  prove every spot: Spot {
+    if grid.covers(square, spot) { grid.covers(@square, spot) }
+  } by {
+    quarter_is_covered(grid, @square, square, spot)
+  }
+
+  Leaf { square, numbers: @numbers.filter(number => grid.touches(square, strings[number])) }
 }
 
 fn Totals.after_split(self, leaf: Leaf, quarters: [Leaf]) -> Totals {
+  claim result.list_bits == @list_bits + list_bits_of(quarters) - gaps.size_of(leaf.numbers)
+
   added_bits = quarters.sum(quarter => gaps.size_in_bits(quarter.numbers))
   Totals {
     square_count: @square_count + 3,

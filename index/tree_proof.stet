@@ -1,0 +1,120 @@
+// Why the leaves cover the grid exactly once, and why their lists leave no string out.
+
+part of tree
+
+// How many of the leaves have this key, in a tree that's `depth` deep.
+spec fn owners(leaves: [Leaf], key: Int, depth: Int) -> Int {
+  leaves.count(leaf => leaf.square.has_key(key, depth))
+}
+
+spec fn list_bits_of(leaves: [Leaf]) -> Int { leaves.sum(leaf => gaps.size_of(leaf.numbers)) }
+
+spec fn are_quarters(quarters: [Leaf], square: Square) -> Bool {
+  quarters.size == 4 and every which, quarter in quarters {
+    quarter.square.depth == square.depth + 1 and quarter.square.path() == 4 * square.path() + which
+  }
+}
+
+proof fn quarters_share_out_keys(quarters: [Leaf], square: Square, key: Int, depth: Int) {
+  require are_quarters(quarters, square), square.depth < depth <= depth_limit
+  claim owners(quarters, key, depth) == Int(square.has_key(key, depth))
+
+  prove quarters == [quarters[0], quarters[1], quarters[2], quarters[3]]
+  prove quarters[0].square.first_key(depth) == square.first_key(depth)
+  prove quarters[3].square.end_key(depth) == square.end_key(depth)
+  prove every which in 0..3 {
+    quarters[which].square.end_key(depth) == quarters[which + 1].square.first_key(depth)
+  }
+}
+
+proof fn quarter_is_covered(grid: Grid, square: Square, quarter: Square, spot: Spot) {
+  require quarter.depth == square.depth + 1,
+    quarter.column / 2 == square.column,
+    quarter.row / 2 == square.row
+  require grid.covers(quarter, spot)
+  claim grid.covers(square, spot)
+
+  offset_splits(spot.x - grid.west, grid.level, quarter.depth, square.depth)
+  offset_splits(spot.y - grid.south, grid.level, quarter.depth, square.depth)
+}
+
+proof fn sorted_leaves_tile(leaves: [Leaf], depth: Depth) {
+  require every leaf in leaves { leaf.square.depth <= depth }
+  require every key in 0..1 << (2 * depth) { owners(leaves, key, depth) == 1 }
+  require every j in 0..leaves.size {
+    every i in 0..j {
+      leaves[i].square.first_key(depth) <= leaves[j].square.first_key(depth)
+    }
+  }
+
+  claim tile_the_keys(leaves, depth)
+
+  prove every leaf in leaves {
+    0 <= leaf.square.first_key(depth) < leaf.square.end_key(depth) <= 1 << (2 * depth)
+  } by {
+    keys_are_in_range(leaf.square, depth)
+  }
+
+  // No two overlap, or the later one's first key would have two owners.
+  prove every j in 0..leaves.size {
+    every i in 0..j {
+      leaves[i].square.end_key(depth) <= leaves[j].square.first_key(depth)
+    }
+  } by {
+    two_owners(leaves, i, j, leaves[j].square.first_key(depth), depth)
+  }
+
+  // There's no gap, or the key after a square would have no owner.
+  prove owners(leaves, 0, depth) == 1, owners(leaves, (1 << (2 * depth)) - 1, depth) == 1
+  prove every i in 1..leaves.size {
+    leaves[i - 1].square.end_key(depth) == leaves[i].square.first_key(depth)
+  } by {
+    prove owners(leaves, leaves[i - 1].square.end_key(depth), depth) == 1
+  }
+}
+
+proof fn two_owners(leaves: [Leaf], i: Int, j: Int, key: Int, depth: Int) {
+  require 0 <= i < j < leaves.size
+  claim if leaves[i].square.has_key(key, depth) and leaves[j].square.has_key(key, depth) {
+    owners(leaves, key, depth) >= 2
+  }
+
+  prove owners(leaves, key, depth)
+    == owners(leaves[..j], key, depth) + owners(leaves[j..], key, depth)
+  prove leaves[..j][i] == leaves[i], leaves[j..][0] == leaves[j]
+}
+
+// Each string is listed where it starts, and takes at least a bit there.
+proof fn every_string_takes_a_bit(leaves: [Leaf], strings: [Segment], grid: Grid, depth: Depth) {
+  require depth <= grid.level, every string in strings { grid.holds(string) }
+  require every leaf in leaves {
+    leaf.square.depth <= depth and leaf.lists_its_strings(strings, grid)
+  }
+
+  require every key in 0..1 << (2 * depth) { owners(leaves, key, depth) == 1 }
+  claim strings.size <= list_bits_of(leaves)
+
+  prove every number, string in strings { all_listed(leaves).has(number) } by {
+    start = Spot { x: string.start.x, y: string.start.y }
+    key = grid.key_of(start, depth)
+    spots.passes_through_its_start(string)
+    has_the_keys_that_it_covers(grid, whole_harbor, start, depth)
+    prove owners(leaves, key, depth) == 1
+    if leaves.first_where(leaf => leaf.square.has_key(key, depth)) is some(leaf) {
+      has_the_keys_that_it_covers(grid, leaf.square, start, depth)
+      prove is_listed(leaf.numbers, number)
+    }
+  }
+
+  pigeonhole(range_list(0, strings.size), number => number, all_listed(leaves))
+}
+
+spec fn all_listed(leaves: [Leaf]) -> [Int] {
+  claim result.size <= list_bits_of(leaves)
+  claim every leaf in leaves {
+    every number in leaf.numbers { result.has(number) }
+  }
+
+  last = leaves.last() else return []
+  all_listed(leaves[..leaves.size - 1]) + last.numbers
+}
