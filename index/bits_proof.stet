@@ -31,6 +31,16 @@ pub proof fn byte_is_field(bytes: [u8], at: Size) {
   low_bits.byte_is_number(bytes, at)
 }
 
+pub proof fn word_is_field(bytes: [u8], at: Size) {
+  require at + 4 <= bytes.size
+  claim field(bytes, 8 * at, 32) == bytes.load_le32(at)
+
+  field_splits(bytes, 8 * at, 8, 24)
+  field_splits(bytes, 8 * (at + 1), 8, 16)
+  field_splits(bytes, 8 * (at + 2), 8, 8)
+  prove every i in at..at + 4 { field(bytes, 8 * i, 8) == bytes[i] } by { byte_is_field(bytes, i) }
+}
+
 proof fn joining_keeps_both(low: u64, low_width: Int, high: Field, high_width: Width) {
   require 0 <= low_width < 8, low < 1 << low_width, high < 1 << high_width
 

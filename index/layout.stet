@@ -31,8 +31,35 @@ pub data Header {
   totals: Totals,
 }
 
+// Whether an index could have this header.
+pub spec fn Header.is_possible(self) -> Bool {
+  @totals.depth <= @grid.level
+    and 1 <= @totals.square_count <= 1 << (2 * @totals.depth)
+    and @totals.square_count < 1 << 32
+    and @string_count <= @totals.list_bits < 1 << 32
+}
+
+pub spec fn Header.is_in(self, bytes: [u8]) -> Bool {
+  opaque
+
+  bits.field(bytes, 8 * 8, 32) == u32.wrap(@grid.west)
+    and bits.field(bytes, 8 * 12, 32) == u32.wrap(@grid.south)
+    and bits.field(bytes, 8 * 16, 32) == @longest
+    and bits.field(bytes, 8 * 20, 32) == @string_count
+    and bits.field(bytes, 8 * 24, 32) == @totals.square_count
+    and bits.field(bytes, 8 * 28, 32) == @totals.list_bits
+    and bits.field(bytes, 8 * 32, 8) == @grid.level
+    and bits.field(bytes, 8 * 33, 8) == @totals.depth
+}
+
 // This starts after the signature and the checksum, which are filled in last.
 pub fn Header.write(self, edit writer: bits.Writer) {
+  proved require writer.position() == 8 * checked_from
+  claim writer.follows(old writer), writer.position() == strings_start
+  claim every finished: List<u8> {
+    if writer.leads_to(finished) { @is_in(finished) }
+  }
+
   writer.put(u32.wrap(@grid.west), 32)
   writer.put(u32.wrap(@grid.south), 32)
   writer.put(@longest, 32)
@@ -46,6 +73,17 @@ pub fn Header.write(self, edit writer: bits.Writer) {
 // Returns none if a number is one that no index has.
 pub fn Header.read(bytes: [u8]) -> Header? {
   require bytes.size >= header_size
+  claim every header: Header {
+    (result == header) == (header.is_possible() and header.is_in(bytes))
+  }
+
+  prove every at in 8..=28 { bits.field(bytes, 8 * at, 32) == bytes.load_le32(at) } by {
+    bits.word_is_field(bytes, at)
+  }
+
+  prove every at in 32..header_size { bits.field(bytes, 8 * at, 8) == bytes[at] } by {
+    bits.byte_is_field(bytes, at)
+  }
 
   harbor = Grid {
     west: i32.wrap(bytes.load_le32(8)),
