@@ -24,6 +24,10 @@ pub type Chart { image: Image }
 // Makes a chart of at most max_bytes. Less room means fewer squares and slower queries, but never a
 // different answer. It fails only if there's no room for the strings in a single square.
 pub fn build(strings: [Segment], max_bytes: Size) -> Chart fails TooLarge {
+  // It fits the plotter and the format, and no string is dropped or moved to make it fit.
+  claim if succeeds { result.bytes().size <= min(max_bytes, 512 * 1024 * 1024) }
+  claim if succeeds { result.strings() == strings and result.is_complete() }
+
   Chart { image: image.build(strings, max_bytes) }
 }
 
@@ -33,11 +37,26 @@ pub fn load(take bytes: List<u8>) -> Chart fails Damaged { Chart { image: image.
 // The whole index, with its strings, to save or send to a plotter.
 pub fn Chart.bytes(self) -> [u8] { @image.bytes }
 
-pub fn Chart.string_count(self) -> Size { @image.header.string_count }
+pub fn Chart.string_count(self) -> Size {
+  claim result == @strings().size
+
+  @image.header.string_count
+}
 
 pub fn Chart.square_count(self) -> Int { @image.header.totals.square_count }
 
+// The recorded strings, in order of their numbers.
+pub spec fn Chart.strings(self) -> [Segment] {
+  range_list(0, @image.header.string_count).map(number => @image.recorded(number))
+}
+
+// Whether each string is listed in every square that it passes through. That's true of any chart
+// that `build` made, but `load` doesn't check it, so it may be false of a forged one.
+pub spec fn Chart.is_complete(self) -> Bool { @image.is_complete() }
+
 pub fn Chart.string(self, number: Int) -> Segment? {
+  claim result == @strings().get(number)
+
   if 0 <= number < @string_count() { @image.string(number) } else { none }
 }
 

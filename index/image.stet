@@ -1,15 +1,20 @@
 // An index as the bytes that a plotter holds: writing them, and reading their parts in place.
 
+part meaning, encoding_proof
+
 import crc
 import ./bits
 import ./gaps
 import ./geometry { Segment }
-import ./grid { Grid }
-import ./layout { Header, Layout }
-import ./tree { Leaf }
+import ./grid { Depth, Grid }
+import ./layout { Header, Layout, Table }
+import ./spots { Spot, passes_through }
+import ./tree { Leaf, Tree }
 
 // The header and the layout are worked out from the bytes once, so that no query has to.
 pub type Image { pub readonly bytes: List<u8>, pub readonly header: Header, layout: Layout }
+  claim is_sealed(@bytes), @header.is_possible(), @header.is_in(@bytes)
+  claim @layout == @header.layout(), @bytes.size == @layout.size
 
 pub type Cap = Size where it <= layout.max_size
 
@@ -25,7 +30,13 @@ TooLarge is Shown {
 // Only a test lowers the cap, so that it needn't build 512 MiB to reach it.
 pub fn build(strings: [Segment], max_bytes: Size, cap: Cap = layout.max_size) -> Image
     fails TooLarge {
-  tested claim if succeeds { result.bytes.size <= max_bytes }
+  claim if succeeds { result.bytes.size <= min(max_bytes, cap) }
+  claim if succeeds { result.header.string_count == strings.size }
+  claim if succeeds {
+    every number, string in strings { result.recorded(number) == string }
+  }
+
+  claim if succeeds { result.is_well_formed() and result.is_complete() }
 
   allowed = min(max_bytes, cap)
   harbor = Grid.around(strings)
@@ -40,37 +51,123 @@ pub fn build(strings: [Segment], max_bytes: Size, cap: Cap = layout.max_size) ->
   header = Header { grid: harbor, longest: u32(longest), string_count, totals: grown.totals }
   places = header.layout()
   if places.size > allowed { fail TooLarge { needed: places.size, allowed } }
-  Image { bytes: encode(header, strings, grown.leaves), header, layout: places }
+  proof squares_fit_their_keys(grown.leaves, grown.totals.depth)
+  image = Image { bytes: encode(header, strings, grown.leaves), header, layout: places }
+  proof written_image_is_right(image, strings, grown)
+  image
 }
 
 fn encode(header: Header, strings: [Segment], leaves: [Leaf]) -> List<u8> {
+  proved require header.is_possible(), header.string_count == strings.size
+  proved require header.totals.square_count == leaves.size
+  proved require header.totals.list_bits == tree.list_bits_of(leaves)
+  claim is_sealed(result), header.is_in(result), result.size == header.layout().size
+  claim has_tables(result, header, header.layout(), strings, leaves)
+
   places = header.layout()
   var writer = bits.Writer(blank_size: layout.checked_from)
   header.write(edit writer)
-  for string in strings {
+  write_strings(edit writer, header, places, strings)
+  write_keys(edit writer, places.keys, header.totals.depth, leaves)
+  write_offsets(edit writer, places.offsets, leaves)
+  write_lists(edit writer, leaves)
+
+  spec written = writer
+  var bytes = writer.finish()
+  seal(edit bytes)
+  prove written.leads_to(bytes)
+  bytes
+}
+
+fn write_strings(edit writer: bits.Writer, header: Header, places: Layout, strings: [Segment]) {
+  proved require writer.position() == layout.strings_start
+  proved require places.string_width == 2 * (places.position_width + places.delta_width)
+  claim writer.follows(old writer)
+  claim writer.position() == layout.strings_start + strings.size * places.string_width
+  claim every finished: List<u8> {
+    if writer.leads_to(finished) { has_strings(finished, header, places, strings) }
+  }
+
+  for number, string in strings {
+    invariant writer.follows(old writer)
+    invariant writer.position() == layout.strings_start + number * places.string_width
+    invariant every finished: List<u8> {
+      if writer.leads_to(finished) { has_strings(finished, header, places, strings[..number]) }
+    }
+
     writer.put(Int(string.start.x) - header.grid.west, places.position_width)
     writer.put(Int(string.start.y) - header.grid.south, places.position_width)
     writer.put(string.dx() + header.longest, places.delta_width)
     writer.put(string.dy() + header.longest, places.delta_width)
   }
+}
 
-  for leaf in leaves {
-    writer.put(leaf.square.key(header.totals.depth), places.keys.width)
+fn write_keys(edit writer: bits.Writer, keys: Table, depth: Depth, leaves: [Leaf]) {
+  proved require writer.position() == keys.start
+  claim writer.follows(old writer), writer.position() == keys.start + leaves.size * keys.width
+  claim every finished: List<u8> {
+    if writer.leads_to(finished) { has_keys(finished, keys, depth, leaves) }
+  }
+
+  for place, leaf in leaves {
+    invariant writer.follows(old writer), writer.position() == keys.start + place * keys.width
+    invariant every finished: List<u8> {
+      if writer.leads_to(finished) { has_keys(finished, keys, depth, leaves[..place]) }
+    }
+
+    writer.put(leaf.square.key(depth), keys.width)
+  }
+}
+
+fn write_offsets(edit writer: bits.Writer, offsets: Table, leaves: [Leaf]) {
+  proved require writer.position() == offsets.start
+  claim writer.follows(old writer)
+  claim writer.position() == offsets.start + (leaves.size + 1) * offsets.width
+  claim every finished: List<u8> {
+    if writer.leads_to(finished) { has_offsets(finished, offsets, leaves, leaves.size + 1) }
   }
 
   var offset = 0
-  for leaf in leaves {
-    writer.put(offset, places.offsets.width)
+  for place, leaf in leaves {
+    invariant writer.follows(old writer), writer.position() == offsets.start + place * offsets.width
+    invariant offset == offset_of(leaves, place)
+    invariant every finished: List<u8> {
+      if writer.leads_to(finished) { has_offsets(finished, offsets, leaves, place) }
+    }
+
+    writer.put(offset, offsets.width)
     offset += gaps.size_in_bits(leaf.numbers)
   }
 
-  writer.put(offset, places.offsets.width)
-  for leaf in leaves { gaps.write(edit writer, leaf.numbers) }
+  writer.put(offset, offsets.width)
+}
 
-  var bytes = writer.finish()
+fn write_lists(edit writer: bits.Writer, leaves: [Leaf]) {
+  spec start = (old writer).position()
+
+  claim writer.follows(old writer)
+  claim writer.position() == start + tree.list_bits_of(leaves) by { offsets_add_up(leaves) }
+  claim every finished: List<u8> {
+    if writer.leads_to(finished) { has_lists(finished, start, leaves, leaves.size) }
+  }
+
+  for place, leaf in leaves {
+    invariant writer.follows(old writer), writer.position() == start + offset_of(leaves, place)
+    invariant every finished: List<u8> {
+      if writer.leads_to(finished) { has_lists(finished, start, leaves, place) }
+    }
+
+    gaps.write(edit writer, leaf.numbers)
+  }
+}
+
+fn seal(edit bytes: List<u8>) {
+  require bytes.size >= layout.header_size
+  claim is_sealed(bytes), bytes.size == old bytes.size
+  claim bytes[layout.checked_from..] == (old bytes)[layout.checked_from..]
+
   bytes.store_le32(0, layout.signature)
   bytes.store_le32(layout.checksum_at, checksum(bytes))
-  bytes
 }
 
 fn checksum(bytes: [u8]) -> u32 { crc.crc32(0, bytes[layout.checked_from..]) }
@@ -138,11 +235,15 @@ fn Image.has_valid_lists(self) -> Bool {
 }
 
 pub inline fn Image.string(self, number: Int) -> Segment {
+  claim result == @recorded(number)
+
   (x, y, dx, dy) = @string_fields(number)
   Segment(i32(x), i32(y), i32(x + dx), i32(y + dy))
 }
 
 inline fn Image.string_fields(self, number: Int) -> (Int, Int, Int, Int) {
+  claim result == fields_at(@bytes, @header, @layout, number)
+
   position_width = @layout.position_width
   delta_width = @layout.delta_width
   position_at = layout.strings_start + number * @layout.string_width

@@ -107,7 +107,13 @@ pub fn Header.read(bytes: [u8]) -> Header? {
 // Where a table starts, in bits, and the width of its fields.
 pub data Table { start: Size, width: Width }
 
+pub spec fn Table.field(self, bytes: [u8], index: Int) -> Int {
+  bits.field(bytes, @start + index * @width, @width)
+}
+
 pub inline fn Table.read(self, bytes: [u8], index: Int) -> bits.Field {
+  claim result == @field(bytes, index)
+
   bits.read(bytes, @start + index * @width, @width)
 }
 

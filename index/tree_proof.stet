@@ -7,7 +7,7 @@ spec fn owners(leaves: [Leaf], key: Int, depth: Int) -> Int {
   leaves.count(leaf => leaf.square.has_key(key, depth))
 }
 
-spec fn list_bits_of(leaves: [Leaf]) -> Int { leaves.sum(leaf => gaps.size_of(leaf.numbers)) }
+pub spec fn list_bits_of(leaves: [Leaf]) -> Int { leaves.sum(leaf => gaps.size_of(leaf.numbers)) }
 
 spec fn are_quarters(quarters: [Leaf], square: Square) -> Bool {
   quarters.size == 4 and every which, quarter in quarters {
