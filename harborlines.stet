@@ -28,6 +28,9 @@ pub fn build(strings: [Segment], max_bytes: Size) -> Chart fails TooLarge {
   claim if succeeds { result.bytes().size <= min(max_bytes, 512 * 1024 * 1024) }
   claim if succeeds { result.strings() == strings and result.is_complete() }
 
+  // There's always room in 17 bytes a string and 52 more.
+  claim if 52 + 17 * strings.size <= min(max_bytes, 512 * 1024 * 1024) { succeeds }
+
   Chart { image: image.build(strings, max_bytes) }
 }
 

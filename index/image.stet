@@ -30,6 +30,10 @@ TooLarge is Shown {
 // Only a test lowers the cap, so that it needn't build 512 MiB to reach it.
 pub fn build(strings: [Segment], max_bytes: Size, cap: Cap = layout.max_size) -> Image
     fails TooLarge {
+  claim if fails refusal {
+    min(max_bytes, cap) == refusal.allowed < refusal.needed <= 52 + 17 * strings.size
+  }
+
   claim if succeeds { result.bytes.size <= min(max_bytes, cap) }
   claim if succeeds { result.header.string_count == strings.size }
   claim if succeeds {

@@ -35,6 +35,10 @@ pub spec fn is_listed(numbers: [u32], number: Int) -> Bool {
 // What the size of an index depends on, apart from its strings.
 pub data Totals { square_count: Int, depth: Depth, list_bits: Int }
 
+pub spec fn Totals.are_for_one_square(self, string_count: Int) -> Bool {
+  @square_count == 1 and @depth == 0 and @list_bits <= 5 + string_count <= 5 + (1 << 32)
+}
+
 // The leaves are in order of their keys, and cover the grid exactly once.
 pub data Tree { leaves: List<Leaf>, totals: Totals }
 
@@ -64,11 +68,14 @@ pub spec fn tile_the_keys(leaves: [Leaf], depth: Depth) -> Bool {
 pub fn grow(strings: [Segment], grid: Grid, fits: fn(Totals) -> Bool) -> Tree {
   proved require every string in strings { grid.holds(string) }
   claim result.is_right_for(strings, grid)
+  claim result.totals.are_for_one_square(strings.size) or fits(result.totals)
 
   root = Leaf { square: whole_harbor, numbers: List.filled_by(strings.size, i => u32(i)) }
+  proof if strings.size > 0 { gaps.all_the_numbers_take_a_bit_each(root.numbers) }
   var totals = Totals { square_count: 1, depth: 0, list_bits: gaps.size_in_bits(root.numbers) }
   var waiting = Heap.of([root], is_fuller), leaves = List<Leaf>()
   while waiting.pop(is_fuller) is some(leaf) {
+    invariant totals.are_for_one_square(strings.size) or fits(totals)
     invariant totals.square_count == waiting.size + leaves.size, totals.depth <= grid.level
     invariant totals.list_bits == list_bits_of(waiting.items()) + list_bits_of(leaves)
     invariant every each in waiting.items() {
