@@ -20,6 +20,7 @@ pub type Damaged = image.Damaged
 
 // The strings that a harbor's crews have shared. To add or remove one, build a new chart.
 pub type Chart { image: Image }
+  claim @image.is_well_formed()
 
 // Makes a chart of at most max_bytes. Less room means fewer squares and slower queries, but never a
 // different answer. It fails only if there's no room for the strings in a single square.
@@ -35,7 +36,16 @@ pub fn build(strings: [Segment], max_bytes: Size) -> Chart fails TooLarge {
 }
 
 // Makes a chart from another's bytes, and keeps them as they are.
-pub fn load(take bytes: List<u8>) -> Chart fails Damaged { Chart { image: image.load(bytes) } }
+pub fn load(take bytes: List<u8>) -> Chart fails Damaged {
+  claim if succeeds { result.bytes() == bytes }
+
+  // A chart that arrives whole is accepted, and is the same chart.
+  claim every sent: Chart {
+    if sent.bytes() == bytes { succeeds and identical(result, sent) }
+  }
+
+  Chart { image: image.load(bytes) }
+}
 
 // The whole index, with its strings, to save or send to a plotter.
 pub fn Chart.bytes(self) -> [u8] { @image.bytes }

@@ -192,6 +192,11 @@ Damaged is Shown {
 // Checks all that a query relies on to stay in bounds. It doesn't check that each string is listed
 // in the right squares, which is left to the checksum.
 pub fn load(take bytes: List<u8>) -> Image fails Damaged {
+  claim if succeeds { result.bytes == bytes and result.is_well_formed() }
+  claim every sent: Image {
+    if sent.is_well_formed() and sent.bytes == bytes { succeeds and result == sent }
+  }
+
   if bytes.le32(0) != layout.signature { fail :not_an_index }
   if bytes.size < layout.header_size { fail :wrong_size }
   header = Header.read(bytes) else fail :malformed
@@ -208,6 +213,8 @@ pub fn load(take bytes: List<u8>) -> Image fails Damaged {
 }
 
 fn Image.has_valid_strings(self) -> Bool {
+  claim result == @strings_are_on_the_grid()
+
   harbor = @header.grid
   for number in 0..@header.string_count {
     (x, y, dx, dy) = @string_fields(number)
@@ -218,6 +225,8 @@ fn Image.has_valid_strings(self) -> Bool {
 }
 
 fn Image.has_valid_keys(self) -> Bool {
+  claim result == @keys_rise_from_zero()
+
   for place in 1..@header.totals.square_count {
     if @key(place - 1) >= @key(place) { return false }
   }
@@ -226,8 +235,12 @@ fn Image.has_valid_keys(self) -> Bool {
 }
 
 fn Image.has_valid_lists(self) -> Bool {
+  claim result == @lists_are_in_order()
+
   lists_end = @layout.lists_start + @header.totals.list_bits
   for place in 0..@header.totals.square_count {
+    invariant every earlier in 0..place { @list_is_valid(earlier) }
+
     start = @list_start(place)
     end = @list_start(place + 1)
     if not (start <= end <= lists_end and gaps.is_valid(@bytes, start, end, @header.string_count)) {
@@ -260,7 +273,11 @@ inline fn Image.string_fields(self, number: Int) -> (Int, Int, Int, Int) {
 }
 
 // The key of the square at this place in the sorted list.
-pub inline fn Image.key(self, place: Int) -> Int { @layout.keys.read(@bytes, place) }
+pub inline fn Image.key(self, place: Int) -> Int {
+  claim if place < @header.totals.square_count { result == @key_at(place) }
+
+  @layout.keys.read(@bytes, place)
+}
 
 // Whether the number of any string in the square at this place passes the test.
 pub inline fn Image.any_listed(self, place: Int, passes: fn(Int) -> Bool) -> Bool {
