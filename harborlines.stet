@@ -76,16 +76,9 @@ pub fn Chart.string(self, number: Int) -> Segment? {
 // The numbers of the strings that the proposed one would cross, touch or overlap, in rising order.
 pub fn Chart.crossings(self, proposed: Segment) -> List<u32> {
   claim every i in 1..result.size { result[i - 1] < result[i] }
-  claim every number in result { geometry.share_a_point(@image.string(number), proposed) }
+  claim every number in result { geometry.share_a_point(@image.recorded(number), proposed) }
 
-  var numbers = List<u32>()
-  _ = search.any_nearby(@image, proposed, number => {
-    invariant every found in numbers { @image.string(found).crosses(proposed) }
-
-    if @image.string(number).crosses(proposed) { numbers.push(u32(number)) }
-    false
-  })
-
+  var numbers = search.list_crossed(@image, proposed)
   numbers.sort()
   numbers.dedup()
   numbers

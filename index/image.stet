@@ -279,9 +279,11 @@ pub inline fn Image.key(self, place: Int) -> Int {
   @layout.keys.read(@bytes, place)
 }
 
-// Whether the number of any string in the square at this place passes the test.
-pub inline fn Image.any_listed(self, place: Int, passes: fn(Int) -> Bool) -> Bool {
-  gaps.read(@bytes, @list_start(place), @list_start(place + 1)).any(passes)
+// The numbers of the strings in the square at this place.
+pub inline fn Image.listed(self, place: Int) -> gaps.Reader {
+  claim result.remaining() == @list_at(place)
+
+  gaps.read(@bytes, @list_start(place), @list_start(place + 1))
 }
 
 fn Image.list_start(self, place: Int) -> Int {

@@ -21,13 +21,7 @@ test "every string, key and list reads back" (seed: Int) {
     expect image.bytes.size == image.layout.size
     for number, string in strings { expect image.string(number) == string }
     for place, leaf in tree.grow(strings, Grid.around(strings), _ => true).leaves {
-      var numbers = List<u32>()
-      _ = image.any_listed(place, number => {
-        numbers.push(u32(number))
-        false
-      })
-
-      expect numbers == leaf.numbers
+      expect image.listed(place).map(number => u32(number)) == leaf.numbers
       expect image.key(place) == leaf.square.key(image.header.totals.depth)
     }
   }

@@ -3,53 +3,90 @@
 // The search starts from the four squares of about the segment's own size that cover it, and goes
 // through them and their quarters in key order. So it only moves forward in the sorted list.
 
-import ./geometry { Segment }
-import ./grid { Square }
+import ./geometry { Segment, share_a_point }
+import ./grid { Square, whole_harbor }
 import ./image { Image }
 
 // One of the strings that the segment crosses, if there are any.
 pub fn find_crossed(image: Image, segment: Segment) -> Segment? {
-  var latest = segment
-  is_found = any_nearby(image, segment, number => {
-    latest = image.string(number)
-    latest.crosses(segment)
-  })
-
-  if is_found { latest } else { none }
-}
-
-// Whether any string that shares a square with the segment passes the test, which is given the
-// string's number. A string is tested once for each square that they share.
-pub inline fn any_nearby(image: Image, segment: Segment, passes: fn(Int) -> Bool) -> Bool {
-  depth = image.header.totals.depth
-  starts = starting_squares(image, segment) else return false
-  var cursor = Cursor { place: -1, end_key: 0 }, searched_to = 0
-  for start in starts {
-    var square = start
-    loop {
-      invariant square.is_within(start)
-
-      key = square.key(depth)
-      end_key = key + square.key_count(depth)
-      if end_key > searched_to and image.header.grid.touches(square, segment) {
-        cursor.advance(image, key)
-        if cursor.end_key < end_key {
-          // The list has more than one square inside this one.
-          square = square.quarter(0)
-          continue
-        }
-
-        if image.any_listed(cursor.place, passes) { return true }
-        searched_to = cursor.end_key
-      }
-
-      square = square.next_within(start) else break
+  for place in Walk(image, segment) {
+    for number in image.listed(place) {
+      string = image.string(number)
+      if string.crosses(segment) { return string }
     }
-
-    searched_to = max(searched_to, start.key(depth) + start.key_count(depth))
   }
 
-  false
+  none
+}
+
+// The numbers of the strings that the segment crosses, each once for every square that they share.
+pub inline fn list_crossed(image: Image, segment: Segment) -> List<u32> {
+  claim every number in result { share_a_point(image.recorded(number), segment) }
+
+  var numbers = List<u32>()
+  for place in Walk(image, segment) {
+    for number in image.listed(place) {
+      if image.string(number).crosses(segment) { numbers.push(u32(number)) }
+    }
+  }
+
+  numbers
+}
+
+// Gives the place in the sorted list of each square that a segment passes through.
+type Walk {
+  image: read Image,
+  segment: Segment,
+  starts: [Square; 4],
+  starts_done: Int,
+  square: Square,  // The next to try, which is within the first start that isn't done.
+  cursor: Cursor = Cursor { place: -1, end_key: 0 },
+  searched_to: Int = 0,
+} where 0 <= starts_done <= 4
+  claim @starts_done == 4 or @square.is_within(@starts[@starts_done])
+
+inline fn Walk.new(image: Image, segment: Segment) -> Walk {
+  starts = starting_squares(image, segment) else return Walk {
+    image,
+    segment,
+    starts: [whole_harbor; 4],
+    starts_done: 4,
+    square: whole_harbor,
+  }
+
+  Walk { image, segment, starts, starts_done: 0, square: starts[0] }
+}
+
+Walk is Iterator {
+  inline fn next(edit self) -> Int? {
+    depth = @image.header.totals.depth
+    while @starts_done < 4 {
+      square = @square
+      key = square.key(depth)
+      end_key = key + square.key_count(depth)
+      is_met = end_key > @searched_to and @image.header.grid.touches(square, @segment)
+      if is_met {
+        @cursor.advance(@image, key)
+        if @cursor.end_key < end_key {
+          // The list has more than one square inside this one.
+          @square = square.quarter(0)
+          continue
+        }
+      }
+
+      @searched_to = if is_met { @cursor.end_key } else { max(@searched_to, end_key) }
+      if square.next_within(@starts[@starts_done]) is some(next) {
+        @square = next
+      } else {
+        @starts_done += 1
+        if @starts_done < 4 { @square = @starts[@starts_done] }
+      }
+
+      if is_met { return @cursor.place }
+    }
+
+    none
+  }
 }
 
 // Squares that cover all of the segment that's on the grid, in key order and perhaps with repeats.
