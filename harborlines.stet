@@ -6,7 +6,7 @@
 
 pub module
 
-import ./index/geometry
+import ./index/geometry { share_a_point }
 import ./index/image { Image }
 import ./index/search
 import ./index/shifts
@@ -76,7 +76,13 @@ pub fn Chart.string(self, number: Int) -> Segment? {
 // The numbers of the strings that the proposed one would cross, touch or overlap, in rising order.
 pub fn Chart.crossings(self, proposed: Segment) -> List<u32> {
   claim every i in 1..result.size { result[i - 1] < result[i] }
-  claim every number in result { geometry.share_a_point(@image.recorded(number), proposed) }
+  claim every number in result {
+    number < @strings().size and share_a_point(@strings()[number], proposed)
+  }
+
+  claim every number, string in @strings() {
+    if @is_complete() and share_a_point(string, proposed) { result.has(u32(number)) }
+  }
 
   var numbers = search.list_crossed(@image, proposed)
   numbers.sort()
@@ -84,9 +90,15 @@ pub fn Chart.crossings(self, proposed: Segment) -> List<u32> {
   numbers
 }
 
+pub spec fn Chart.crosses_nothing(self, segment: Segment) -> Bool {
+  every string in @strings() { not share_a_point(string, segment) }
+}
+
 // Whether the proposed string would cross nothing. This stops at the first crossing.
 pub fn Chart.is_clear(self, proposed: Segment) -> Bool {
   claim never allocates
+  claim if @crosses_nothing(proposed) { result }
+  claim if result and @is_complete() { @crosses_nothing(proposed) }
 
   search.find_crossed(@image, proposed) is none
 }

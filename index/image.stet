@@ -281,7 +281,9 @@ pub inline fn Image.key(self, place: Int) -> Int {
 
 // The numbers of the strings in the square at this place.
 pub inline fn Image.listed(self, place: Int) -> gaps.Reader {
+  proved require @lists_are_in_order(), 0 <= place < @header.totals.square_count
   claim result.remaining() == @list_at(place)
+  claim every number in @list_at(place) { 0 <= number < @header.string_count }
 
   gaps.read(@bytes, @list_start(place), @list_start(place + 1))
 }

@@ -3,13 +3,49 @@
 // The search starts from the four squares of about the segment's own size that cover it, and goes
 // through them and their quarters in key order. So it only moves forward in the sorted list.
 
+part search_proof
+
 import ./geometry { Segment, share_a_point }
 import ./grid { Square, whole_harbor }
 import ./image { Image }
+import ./spots { Spot, passes_through }
+
+pub spec fn is_recorded(image: Image, string: Segment) -> Bool {
+  any number in 0..image.header.string_count { image.recorded(number) == string }
+}
+
+// Whether the segment crosses no recorded string.
+pub spec fn is_clear(image: Image, segment: Segment) -> Bool {
+  every number in 0..image.header.string_count {
+    not share_a_point(image.recorded(number), segment)
+  }
+}
+
+// Whether each of these is the number of a string that the segment crosses.
+pub spec fn are_crossed(image: Image, segment: Segment, numbers: [u32]) -> Bool {
+  every number in numbers {
+    number < image.header.string_count and share_a_point(image.recorded(number), segment)
+  }
+}
 
 // One of the strings that the segment crosses, if there are any.
 pub fn find_crossed(image: Image, segment: Segment) -> Segment? {
+  proved require image.is_well_formed()
+  claim if result is some(string) {
+    is_recorded(image, string) and share_a_point(string, segment)
+  }
+
+  claim if result is none and image.is_complete() { is_clear(image, segment) }
+
+  proof crossed_strings_are_met(image, segment)
   for place in Walk(image, segment) {
+    invariant _rest.image == image, _rest.segment == segment
+    invariant every number in 0..image.header.string_count {
+      if image.is_complete() and share_a_point(image.recorded(number), segment) {
+        _rest.will_meet(number)
+      }
+    }
+
     for number in image.listed(place) {
       string = image.string(number)
       if string.crosses(segment) { return string }
@@ -21,11 +57,36 @@ pub fn find_crossed(image: Image, segment: Segment) -> Segment? {
 
 // The numbers of the strings that the segment crosses, each once for every square that they share.
 pub inline fn list_crossed(image: Image, segment: Segment) -> List<u32> {
-  claim every number in result { share_a_point(image.recorded(number), segment) }
+  proved require image.is_well_formed()
+  claim are_crossed(image, segment, result)
+  claim every number in 0..image.header.string_count {
+    if image.is_complete() and share_a_point(image.recorded(number), segment) {
+      result.has(u32(number))
+    }
+  }
 
   var numbers = List<u32>()
+  proof crossed_strings_are_met(image, segment)
   for place in Walk(image, segment) {
+    invariant _rest.image == image, _rest.segment == segment
+    invariant every number in 0..image.header.string_count {
+      if image.is_complete() and share_a_point(image.recorded(number), segment) {
+        numbers.has(u32(number)) or _rest.will_meet(number)
+      }
+    }
+
+    invariant are_crossed(image, segment, numbers)
+
+    spec earlier = numbers
     for number in image.listed(place) {
+      invariant are_crossed(image, segment, numbers), earlier.is_prefix_of(numbers)
+      invariant every left in _rest.remaining() { 0 <= left < image.header.string_count }
+      invariant every listed in image.list_at(place) {
+        if share_a_point(image.recorded(listed), segment) {
+          numbers.has(u32(listed)) or _rest.remaining().has(listed)
+        }
+      }
+
       if image.string(number).crosses(segment) { numbers.push(u32(number)) }
     }
   }
@@ -43,9 +104,30 @@ type Walk {
   cursor: Cursor = Cursor { place: -1, end_key: 0 },
   searched_to: Int = 0,
 } where 0 <= starts_done <= 4
-  claim @starts_done == 4 or @square.is_within(@starts[@starts_done])
+  claim @image.is_well_formed(), @cursor.is_on(@image), @searched_to >= 0
+  claim @starts_done == 4 or are_starts(@starts, @image, @segment)
+  claim @starts_done == 4
+    or (@square.is_within(@starts[@starts_done]) and @square.depth <= @image.header.totals.depth)
+  // Nothing has been skipped, by the walk or by its cursor.
+  claim route_avoids(@image, @segment, @searched_to, @next_key())
+  claim @starts_done == 4
+    or @cursor.place < 0
+    or @image.key_at(@cursor.place) <= max(@searched_to, @next_key())
+
+spec fn Walk.next_key(self) -> Int {
+  if @starts_done < 4 { @square.first_key(@image.header.totals.depth) } else { key_limit(@image) }
+}
+
+// Whether the string shares a spot with the segment, in a square that's still to come.
+spec fn Walk.will_meet(self, number: Int) -> Bool {
+  meets_from(@image, @segment, number, @searched_to)
+}
 
 inline fn Walk.new(image: Image, segment: Segment) -> Walk {
+  proved require image.is_well_formed()
+  claim result.image == image, result.segment == segment, result.searched_to == 0
+
+  proof keys_keep_rising(image, 0)
   starts = starting_squares(image, segment) else return Walk {
     image,
     segment,
@@ -54,43 +136,94 @@ inline fn Walk.new(image: Image, segment: Segment) -> Walk {
     square: whole_harbor,
   }
 
+  proof route_skips_between_starts(starts, image, segment, 0)
   Walk { image, segment, starts, starts_done: 0, square: starts[0] }
 }
 
 Walk is Iterator {
   inline fn next(edit self) -> Int? {
-    depth = @image.header.totals.depth
+    claim @image == old @image, @segment == old @segment
+    claim if result is some(place) { 0 <= place < @image.header.totals.square_count }
+    claim every number in 0..@image.header.string_count {
+      if @image.is_complete() and (old self).will_meet(number) {
+        result is some(place) and (@image.list_at(place).has(number) or @will_meet(number))
+      }
+    }
+
+    spec from = @searched_to
     while @starts_done < 4 {
-      square = @square
-      key = square.key(depth)
-      end_key = key + square.key_count(depth)
-      is_met = end_key > @searched_to and @image.header.grid.touches(square, @segment)
-      if is_met {
-        @cursor.advance(@image, key)
-        if @cursor.end_key < end_key {
-          // The list has more than one square inside this one.
-          @square = square.quarter(0)
-          continue
-        }
-      }
+      invariant @image == old @image, @segment == old @segment
+      invariant route_avoids(@image, @segment, from, @searched_to)
 
-      @searched_to = if is_met { @cursor.end_key } else { max(@searched_to, end_key) }
-      if square.next_within(@starts[@starts_done]) is some(next) {
-        @square = next
-      } else {
-        @starts_done += 1
-        if @starts_done < 4 { @square = @starts[@starts_done] }
+      if @step() {
+        proof if @image.is_complete() { met_here_or_later(@image, @segment, from, @cursor.place) }
+        return @cursor.place
       }
-
-      if is_met { return @cursor.place }
     }
 
     none
   }
 }
 
+// Tries one square, and returns true if that brings the cursor to a new place on the route.
+inline fn Walk.step(edit self) -> Bool {
+  proved require @starts_done < 4
+  claim @image == old @image, @segment == old @segment
+  claim if result {
+    @cursor.place >= 0
+      and route_avoids(@image, @segment, old @searched_to, @image.key_at(@cursor.place))
+      and @searched_to == @cursor.end_key
+  } else {
+    route_avoids(@image, @segment, old @searched_to, @searched_to)
+  }
+
+  depth = @image.header.totals.depth
+  square = @square
+  key = square.key(depth)
+  end_key = key + square.key_count(depth)
+  proof grid.keys_are_in_range(square, depth)
+  is_met = end_key > @searched_to and @image.header.grid.touches(square, @segment)
+  if is_met {
+    @cursor.advance(@image, key)
+    if @cursor.end_key < end_key {
+      // The list has more than one square inside this one.
+      @square = square.quarter(0)
+      return false
+    }
+
+    @searched_to = @cursor.end_key
+  } else {
+    proof if end_key > @searched_to { route_avoids_untouched_square(@image, @segment, square) }
+    @searched_to = max(@searched_to, end_key)
+  }
+
+  if square.next_within(@starts[@starts_done]) is some(next) {
+    @square = next
+  } else {
+    @starts_done += 1
+    proof route_skips_between_starts(@starts, @image, @segment, @starts_done)
+    if @starts_done < 4 { @square = @starts[@starts_done] }
+  }
+
+  is_met
+}
+
 // Squares that cover all of the segment that's on the grid, in key order and perhaps with repeats.
 fn starting_squares(image: Image, segment: Segment) -> [Square; 4]? {
+  claim if result is some(starts) {
+    are_starts(starts, image, segment)
+  } else {
+    route_avoids(image, segment, 0, key_limit(image))
+  }
+
+  prove every spot: Spot {
+    if passes_through(segment, spot) {
+      segment.west() <= spot.x <= segment.east() and segment.south() <= spot.y <= segment.north()
+    }
+  } by {
+    spots.stays_in_its_box(segment, spot)
+  }
+
   harbor = image.header.grid
   last = (1 << harbor.level) - 1
   west = max(Int(segment.west()) - harbor.west, 0)
@@ -102,10 +235,13 @@ fn starting_squares(image: Image, segment: Segment) -> [Square; 4]? {
   extent = max(east - west, north - south)
   depth = min(harbor.level - u64(extent).bit_width(), image.header.totals.depth)
   level = harbor.level - depth
+  proof spans_two_columns(west, east, level)
+  proof spans_two_columns(south, north, level)
   southwest = Square(u32(west >> level), u32(south >> level), depth)
   northeast = Square(u32(east >> level), u32(north >> level), depth)
   southeast = Square(northeast.column, southwest.row, depth)
   northwest = Square(southwest.column, northeast.row, depth)
+  proof corners_are_starts(image, segment, [southwest, southeast, northwest, northeast])
   if southeast.key(depth) < northwest.key(depth) {
     [southwest, southeast, northwest, northeast]
   } else {
@@ -116,8 +252,17 @@ fn starting_squares(image: Image, segment: Segment) -> [Square; 4]? {
 // A place in the sorted list of squares, and the key at which the square there ends.
 type Cursor { place: Int, end_key: Int }
 
+spec fn Cursor.is_on(self, image: Image) -> Bool {
+  -1 <= @place < image.header.totals.square_count and @end_key == image.key_at(@place + 1)
+}
+
 // Moves forward to the square that has this key in it.
 inline fn Cursor.advance(edit self, image: Image, key: Int) {
+  proved require image.keys_rise_from_zero(), @is_on(image), 0 <= key < key_limit(image)
+  claim @is_on(image), @place >= 0, key < @end_key
+  claim self == old self or image.key_at(@place) <= key
+
+  proof keys_keep_rising(image, @place + 1)
   if key < @end_key { return }
   totals = image.header.totals
 
@@ -125,7 +270,11 @@ inline fn Cursor.advance(edit self, image: Image, key: Int) {
   var place = @place + 1
   var count = min(key - @end_key + 1, totals.square_count - place)
   while count > 1 {
+    invariant 0 <= place, 1 <= count, place + count <= totals.square_count
+    invariant image.key_at(place) <= key < image.key_at(place + count)
+
     half = count >> 1
+    proof keys_keep_rising(image, place + half)
     place += half * Int(image.key(place + half) <= key)
     count -= half
   }

@@ -11,6 +11,8 @@ pub type Step = u32 where it >= 1
 pub data Shift { distance: Int, string: Segment }
 
 pub fn find_clear(image: Image, proposed: Segment, step: Step, max_distance: u32) -> Shift? {
+  proved require image.is_well_formed()
+
   var starboard_blocker = search.find_crossed(image, proposed)
     else return Shift { distance: 0, string: proposed }
 
@@ -39,6 +41,8 @@ pub fn find_clear(image: Image, proposed: Segment, step: Step, max_distance: u32
 
 // What blocked the last shift on a side usually blocks the next, so it's tried before any search.
 fn is_clear(image: Image, string: Segment, edit blocker: Segment) -> Bool {
+  proved require image.is_well_formed()
+
   if blocker.crosses(string) { return false }
   blocker = search.find_crossed(image, string) else return true
   false

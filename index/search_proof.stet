@@ -1,0 +1,181 @@
+// Why a walk comes to every square that its segment passes through.
+
+part of search
+
+// The spots that a search has to look at.
+spec fn is_on_route(image: Image, segment: Segment, spot: Spot) -> Bool {
+  passes_through(segment, spot) and image.header.grid.has_spot(spot)
+}
+
+// The starts are in key order, and between them have the key of every spot on the route.
+spec fn are_starts(starts: [Square; 4], image: Image, segment: Segment) -> Bool {
+  opaque
+
+  depth = image.header.totals.depth
+  (every start in starts { start.depth <= depth })
+    and (every i in 1..4 {
+      starts[i - 1].first_key(depth) <= starts[i].first_key(depth)
+        and starts[i - 1].end_key(depth) <= starts[i].end_key(depth)
+    })
+    and every spot: Spot {
+      if is_on_route(image, segment, spot) {
+        any start in starts { start.has_key(image.key_of(spot), depth) }
+      }
+    }
+}
+
+// Whether no spot on the route has a key in from..to.
+spec fn route_avoids(image: Image, segment: Segment, from: Int, to: Int) -> Bool {
+  every spot: Spot {
+    if is_on_route(image, segment, spot) { not (from <= image.key_of(spot) < to) }
+  }
+}
+
+spec fn key_limit(image: Image) -> Int { 1 << (2 * image.header.totals.depth) }
+
+// The route has nothing in the gap that follows a start.
+proof fn route_skips_between_starts(
+  starts: [Square; 4],
+  image: Image,
+  segment: Segment,
+  done: Int,
+) {
+  require are_starts(starts, image, segment), 0 <= done <= 4
+
+  spec depth = image.header.totals.depth
+  spec from = if done > 0 { starts[done - 1].end_key(depth) } else { 0 }
+  spec to = if done < 4 { starts[done].first_key(depth) } else { key_limit(image) }
+  claim route_avoids(image, segment, from, to)
+  claim every start in starts { start.depth <= depth }
+
+  unfold are_starts(starts, image, segment)
+  cases done
+}
+
+proof fn route_avoids_untouched_square(image: Image, segment: Segment, square: Square) {
+  spec depth = image.header.totals.depth
+
+  require square.depth <= depth
+  require every spot: Spot {
+    not (image.header.grid.covers(square, spot) and passes_through(segment, spot))
+  }
+
+  claim route_avoids(image, segment, square.first_key(depth), square.end_key(depth))
+
+  prove every spot: Spot {
+    if is_on_route(image, segment, spot) { not square.has_key(image.key_of(spot), depth) }
+  } by {
+    grid.has_the_keys_that_it_covers(image.header.grid, square, spot, depth)
+  }
+}
+
+// Whether the string shares a spot with the segment, at this key or a later one.
+spec fn meets_from(image: Image, segment: Segment, number: Int, key: Int) -> Bool {
+  opaque
+
+  any spot: Spot {
+    is_on_route(image, segment, spot)
+      and passes_through(image.recorded(number), spot)
+      and key <= image.key_of(spot) < key_limit(image)
+  }
+}
+
+proof fn crossed_strings_are_met(image: Image, segment: Segment) {
+  require image.is_well_formed()
+  claim every number in 0..image.header.string_count {
+    if share_a_point(image.recorded(number), segment) { meets_from(image, segment, number, 0) }
+  } by {
+    string = image.recorded(number)
+    spots.crossing_is_in_a_spot(string, segment)
+    prove image.header.grid.holds(string) by {
+      unfold image.strings_are_on_the_grid()
+      unfold image.recorded(number)
+    }
+
+    prove every spot: Spot {
+      if passes_through(string, spot) and passes_through(segment, spot) {
+        meets_from(image, segment, number, 0)
+      }
+    } by {
+      spots.stays_in_its_box(string, spot)
+      grid.has_the_keys_that_it_covers(
+        image.header.grid, whole_harbor, spot, image.header.totals.depth,
+      )
+      prove is_on_route(image, segment, spot)
+    }
+  }
+}
+
+// A string that's met from one key on is in the next square on the route, or else is met after it.
+proof fn met_here_or_later(image: Image, segment: Segment, from: Int, place: Int) {
+  require image.is_complete(), 0 <= place < image.header.totals.square_count
+  require route_avoids(image, segment, from, image.key_at(place))
+  claim every number in 0..image.header.string_count {
+    if meets_from(image, segment, number, from) {
+      image.list_at(place).has(number)
+        or meets_from(image, segment, number, image.key_at(place + 1))
+    }
+  } by {
+    unfold image.is_complete()
+    unfold meets_from(image, segment, number, from)
+    unfold meets_from(image, segment, number, image.key_at(place + 1))
+  }
+}
+
+// Each key is at least one more than the key before it.
+proof fn keys_keep_rising(image: Image, from: Int) {
+  require image.keys_rise_from_zero(), 0 <= from <= image.header.totals.square_count
+  claim image.key_at(0) == 0, image.key_at(image.header.totals.square_count) == key_limit(image)
+  claim every place in from..=image.header.totals.square_count {
+    image.key_at(place) >= image.key_at(from) + (place - from)
+  }
+
+  prove image.key_at(image.header.totals.square_count - 1) < key_limit(image)
+}
+
+// Two offsets that are less than a square's side apart are in the same column, or in neighbors.
+proof fn spans_two_columns(low: Int, high: Int, level: Int) {
+  require 0 <= low <= high < 1 << 32, 0 <= level <= 32, high - low < 1 << level
+  claim low >> level <= high >> level
+  claim every offset in low..=high {
+    offset >> level == low >> level or offset >> level == high >> level
+  }
+
+  prove (high >> level) - (low >> level) <= 1 by { cases level }
+}
+
+// The corners are southwest, southeast, northwest and northeast.
+proof fn corners_are_starts(image: Image, segment: Segment, corners: [Square; 4]) {
+  spec depth = image.header.totals.depth
+
+  require every corner in corners {
+    corner.depth == corners[0].depth <= depth
+      and corners[0].column <= corner.column <= corners[3].column
+      and corners[0].row <= corner.row <= corners[3].row
+  }
+
+  require every spot: Spot {
+    if is_on_route(image, segment, spot) {
+      any corner in corners { image.header.grid.covers(corner, spot) }
+    }
+  }
+
+  claim if corners[1].path() < corners[2].path() {
+    are_starts(corners, image, segment)
+  } else {
+    are_starts([corners[0], corners[2], corners[1], corners[3]], image, segment)
+  }
+
+  prove every corner in corners { corners[0].path() <= corner.path() <= corners[3].path() } by {
+    grid.paths_rise_to_the_northeast(corners[0], corner)
+    grid.paths_rise_to_the_northeast(corner, corners[3])
+  }
+
+  prove every corner in corners {
+    every spot: Spot {
+      if image.header.grid.covers(corner, spot) { corner.has_key(image.key_of(spot), depth) }
+    }
+  } by {
+    grid.has_the_keys_that_it_covers(image.header.grid, corner, spot, depth)
+  }
+}
