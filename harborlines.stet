@@ -9,7 +9,7 @@ pub module
 import ./index/geometry { share_a_point }
 import ./index/image { Image }
 import ./index/search
-import ./index/shifts
+import ./index/shifts { is_tried_before, shifted }
 
 pub type Point = geometry.Point
 pub type Segment = geometry.Segment
@@ -110,6 +110,18 @@ pub fn Chart.find_clear_shift(self, proposed: Segment, step: Step, max_distance:
   claim never allocates
   claim if result is some(shift) { is_parallel_copy(shift.string, proposed) }
   claim if result is some(shift) { -Int(max_distance) <= shift.distance <= max_distance }
+  claim if result is some(shift) and @is_complete() { @crosses_nothing(shift.string) }
+
+  // It's one of the shifts that are to be tried, and no clear one comes before it.
+  claim if result is some(shift) {
+    shift.distance % step == 0 and shifted(proposed, shift.distance) == shift.string
+  }
+
+  claim every steps in -Int(max_distance / step)..=Int(max_distance / step) {
+    if shifted(proposed, steps * step) is some(string) and @crosses_nothing(string) {
+      result is some(shift) and not is_tried_before(steps * step, shift.distance)
+    }
+  }
 
   shifts.find_clear(@image, proposed, step, max_distance)
 }

@@ -283,7 +283,7 @@ pub inline fn Image.key(self, place: Int) -> Int {
 pub inline fn Image.listed(self, place: Int) -> gaps.Reader {
   proved require @lists_are_in_order(), 0 <= place < @header.totals.square_count
   claim result.remaining() == @list_at(place)
-  claim every number in @list_at(place) { 0 <= number < @header.string_count }
+  claim every number in result.remaining() { 0 <= number < @header.string_count }
 
   gaps.read(@bytes, @list_start(place), @list_start(place + 1))
 }

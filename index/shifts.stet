@@ -1,6 +1,8 @@
 // Moves a proposed string sideways until it's clear.
 
-import ./geometry { Segment }
+part shifts_proof
+
+import ./geometry { Delta, Segment }
 import ./image { Image }
 import ./search
 
@@ -10,8 +12,44 @@ pub type Step = u32 where it >= 1
 // its end, with x to the east and y to the north.
 pub data Shift { distance: Int, string: Segment }
 
+// The string moved this far to starboard, or none if an end would be out of range. This shares the
+// code's rounding, so only tests say that the string moves that far, and at right angles.
+pub spec fn shifted(string: Segment, distance: Int) -> Segment? {
+  opaque
+
+  if distance == 0 { return string }
+  size = try u32.of(distance.abs())
+  dx = part_of(size, starboard_of(string).x)
+  dy = part_of(size, starboard_of(string).y)
+  if distance > 0 { moved(string, dx, dy) } else { moved(string, -dx, -dy) }
+}
+
+// Shifts are tried from the nearest out, and starboard before port.
+pub spec fn is_tried_before(a: Int, b: Int) -> Bool {
+  a.abs() < b.abs() or (a.abs() == b.abs() and a > b)
+}
+
+spec fn is_free(image: Image, proposed: Segment, distance: Int) -> Bool {
+  opaque
+
+  shifted(proposed, distance) is some(string) and search.is_clear(image, string)
+}
+
 pub fn find_clear(image: Image, proposed: Segment, step: Step, max_distance: u32) -> Shift? {
+  spec most = Int(max_distance / step)
+
   proved require image.is_well_formed()
+  claim if result is some(shift) { shifted(proposed, shift.distance) == shift.string }
+  claim if result is some(shift) {
+    shift.distance % step == 0 and shift.distance.abs() <= max_distance
+  }
+
+  claim if result is some(shift) and image.is_complete() { search.is_clear(image, shift.string) }
+  claim every steps in -most..=most {
+    if is_free(image, proposed, steps * step) {
+      result is some(shift) and not is_tried_before(steps * step, shift.distance)
+    }
+  }
 
   var starboard_blocker = search.find_crossed(image, proposed)
     else return Shift { distance: 0, string: proposed }
@@ -19,9 +57,12 @@ pub fn find_clear(image: Image, proposed: Segment, step: Step, max_distance: u32
   var port_blocker = copy starboard_blocker
   direction = starboard_of(proposed)
   for count in 1..=Int(max_distance / step) {
+    invariant search.is_recorded(image, starboard_blocker), search.is_recorded(image, port_blocker)
+    invariant every steps in 1 - count..count { not is_free(image, proposed, steps * step) }
+
     distance = count * step
-    dx = nearest_whole(direction.x * F64(distance))
-    dy = nearest_whole(direction.y * F64(distance))
+    dx = part_of(u32(distance), direction.x)
+    dy = part_of(u32(distance), direction.y)
     to_starboard = moved(proposed, dx, dy)
     if to_starboard is some(string) and is_clear(image, string, edit starboard_blocker) {
       return Shift { distance, string }
@@ -33,7 +74,15 @@ pub fn find_clear(image: Image, proposed: Segment, step: Step, max_distance: u32
     }
 
     // Both sides have run out of coordinates.
-    if to_starboard is none and to_port is none { break }
+    if to_starboard is none and to_port is none {
+      prove every steps in count..=most {
+        shifted(proposed, steps * step) is none and shifted(proposed, -steps * step) is none
+      } by {
+        stays_out_of_range(proposed, u32(distance), u32(steps * step))
+      }
+
+      break
+    }
   }
 
   none
@@ -41,7 +90,10 @@ pub fn find_clear(image: Image, proposed: Segment, step: Step, max_distance: u32
 
 // What blocked the last shift on a side usually blocks the next, so it's tried before any search.
 fn is_clear(image: Image, string: Segment, edit blocker: Segment) -> Bool {
-  proved require image.is_well_formed()
+  proved require image.is_well_formed(), search.is_recorded(image, blocker)
+  claim search.is_recorded(image, blocker)
+  claim if search.is_clear(image, string) { result }
+  claim if result and image.is_complete() { search.is_clear(image, string) }
 
   if blocker.crosses(string) { return false }
   blocker = search.find_crossed(image, string) else return true
@@ -50,23 +102,35 @@ fn is_clear(image: Image, string: Segment, edit blocker: Segment) -> Bool {
 
 // A vector of length 1. Floats only choose which shifts to try, and each is then tested exactly.
 type Direction { x: F64, y: F64 }
+  claim @x.abs() <= 2.0, @y.abs() <= 2.0
 
 // A string of no length is taken to head north.
 fn starboard_of(string: Segment) -> Direction {
+  claim never panics
+
   if string.start == string.end { return Direction { x: 1.0, y: 0.0 } }
   dx = F64(string.dx())
   dy = F64(string.dy())
   length = (dx * dx + dy * dy).sqrt()
+  proof sides_are_no_longer_than_length(string.dx(), string.dy())
   Direction { x: dy / length, y: -dx / length }
 }
 
-fn nearest_whole(offset: F64) -> Int {
-  offset.round().to_int() else panic("an offset is no longer than its distance")
+type Offset = Int where -(1 << 34) <= it <= 1 << 34
+
+// The part of a distance that's along one axis, to the nearest whole number.
+fn part_of(distance: u32, fraction: F64) -> Offset {
+  proved require fraction.abs() <= 2.0
+  claim never panics
+
+  offset = (fraction * F64(distance)).round()
+  prove offset.abs() <= 1e10
+  offset.to_int() else never
 }
 
 // Both ends move alike, so rounding can't turn the string or change its length. Returns none if an
 // end would be out of range.
-fn moved(string: Segment, dx: Int, dy: Int) -> Segment? {
+fn moved(string: Segment, dx: Offset, dy: Offset) -> Segment? {
   Segment(
     try i32.of(string.start.x + dx),
     try i32.of(string.start.y + dy),
