@@ -37,6 +37,8 @@ pub fn build(strings: [Segment], max_bytes: Size) -> Chart fails TooLarge {
 
 // Makes a chart from another's bytes, and keeps them as they are.
 pub fn load(take bytes: List<u8>) -> Chart fails Damaged {
+  claim never panics
+  claim terminates
   claim if succeeds { result.bytes() == bytes }
 
   // A chart that arrives whole is accepted, and is the same chart.
@@ -68,6 +70,7 @@ pub spec fn Chart.strings(self) -> [Segment] {
 pub spec fn Chart.is_complete(self) -> Bool { @image.is_complete() }
 
 pub fn Chart.string(self, number: Int) -> Segment? {
+  claim never panics
   claim result == @strings().get(number)
 
   if 0 <= number < @string_count() { @image.string(number) } else { none }
@@ -75,6 +78,8 @@ pub fn Chart.string(self, number: Int) -> Segment? {
 
 // The numbers of the strings that the proposed one would cross, touch or overlap, in rising order.
 pub fn Chart.crossings(self, proposed: Segment) -> List<u32> {
+  claim never panics
+  claim terminates
   claim every i in 1..result.size { result[i - 1] < result[i] }
   claim every number in result {
     number < @strings().size and share_a_point(@strings()[number], proposed)
@@ -96,6 +101,8 @@ pub spec fn Chart.crosses_nothing(self, segment: Segment) -> Bool {
 
 // Whether the proposed string would cross nothing. This stops at the first crossing.
 pub fn Chart.is_clear(self, proposed: Segment) -> Bool {
+  claim never panics
+  claim terminates
   claim never allocates
   claim if @crosses_nothing(proposed) { result }
   claim if result and @is_complete() { @crosses_nothing(proposed) }
@@ -107,6 +114,8 @@ pub fn Chart.is_clear(self, proposed: Segment) -> Bool {
 // It tries the string where it is, and then each multiple of step up to max_distance, to starboard
 // and then to port. A shift is at right angles to the string, rounded to whole coordinates.
 pub fn Chart.find_clear_shift(self, proposed: Segment, step: Step, max_distance: u32) -> Shift? {
+  claim never panics
+  claim terminates
   claim never allocates
   claim if result is some(shift) { is_parallel_copy(shift.string, proposed) }
   claim if result is some(shift) { -Int(max_distance) <= shift.distance <= max_distance }

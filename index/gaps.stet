@@ -75,9 +75,13 @@ pub fn write(edit writer: bits.Writer, numbers: [u32]) {
 
 // Goes through a list's numbers, and decodes each as it's asked for.
 pub type Reader { bytes: [u8], at: Int, end: Int, width: GapWidth, last: Int }
+  claim @at >= 0, @end <= 8 * (@bytes.size - bits.padding)
+  // The numbers can't overflow, since each bit that's left adds at most 2^27.
+  claim @last >= -1, @last + ((@end - @at) << 27) <= 1 << 60
 
 pub inline fn read(bytes: [u8], start: Int, end: Int) -> Reader {
   require 0 <= start <= end, bits.packed_size(end) <= bytes.size
+  proved require end - start < 1 << 32
   claim result.remaining() == list_at(bytes, start, end)
 
   width = bits.read(bytes, start, prefix_bits) + 1
@@ -88,6 +92,7 @@ pub spec fn Reader.remaining(self) -> [Int] { gaps_from(@bytes, @at, @end, @widt
 
 pub Reader is Iterator {
   inline fn next(edit self) -> Int? {
+    claim never panics
     claim if result is some(number) {
       (old self).remaining() == [number] + @remaining()
     } else {
@@ -95,6 +100,7 @@ pub Reader is Iterator {
     }
 
     if @at >= @end { return none }
+    prove 1 << @width <= @width << 27 by { cases @width }
     @last += bits.read(@bytes, @at, @width) + 1
     @at += @width
     @last
@@ -104,6 +110,7 @@ pub Reader is Iterator {
 // Whether the bits start..end are a list, and all of its numbers are below the limit.
 pub fn is_valid(bytes: [u8], start: Int, end: Int, limit: Int) -> Bool {
   require 0 <= start <= end, bits.packed_size(end) <= bytes.size
+  proved require end - start < 1 << 32
   claim result
     == (is_whole(bytes, start, end)
       and every number in list_at(bytes, start, end) { 0 <= number < limit })

@@ -109,6 +109,7 @@ pub inline fn Grid.touches(self, square: Square, segment: Segment) -> Bool {
 
 pub fn Square.new(column: u32, row: u32, depth: Depth) -> Square {
   proved require column < 1 << depth, row < 1 << depth
+  claim result.column == column, result.row == row, result.depth == depth
 
   Square { column, row, depth }
 }
@@ -116,6 +117,10 @@ pub fn Square.new(column: u32, row: u32, depth: Depth) -> Square {
 pub fn Square.quarter(self, which: Int) -> Square {
   require 0 <= which < 4
   claim result.depth == @depth + 1, result.column / 2 == @column, result.row / 2 == @row
+  claim every depth in result.depth..=depth_limit {
+    which > 0 or result.first_key(depth) == @first_key(depth)
+  }
+
   claim every outer: Square {
     if @is_within(outer) { result.is_within(outer) }
   } by {
@@ -164,9 +169,15 @@ pub spec fn Square.path(self) -> Int {
 }
 
 // In a tree that's `depth` deep, the square has the keys first_key..end_key.
-pub spec fn Square.first_key(self, depth: Int) -> Int { @path() << (2 * max(depth - @depth, 0)) }
+pub spec fn Square.first_key(self, depth: Int) -> Int {
+  opaque
+
+  @path() << (2 * max(depth - @depth, 0))
+}
 
 pub spec fn Square.end_key(self, depth: Int) -> Int {
+  opaque
+
   (@path() + 1) << (2 * max(depth - @depth, 0))
 }
 
@@ -176,14 +187,14 @@ pub spec fn Square.has_key(self, key: Int, depth: Int) -> Bool {
 
 // The key of the square's southwest corner, in a tree that's `depth` deep.
 pub fn Square.key(self, depth: Depth) -> Int {
-  claim result == @first_key(depth)
+  claim result == @first_key(depth) by { keys_are_in_range(self, depth) }
 
   Int(spread_bits(@column) | (spread_bits(@row) << 1)) * @key_count(depth)
 }
 
 // How many keys are inside the square. They're consecutive, and start at its own.
 pub fn Square.key_count(self, depth: Depth) -> Int {
-  claim result == @end_key(depth) - @first_key(depth)
+  claim result == @end_key(depth) - @first_key(depth), (result == 1) == (@depth == depth)
 
   1 << (2 * (depth - @depth))
 }

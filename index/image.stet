@@ -252,6 +252,8 @@ fn Image.has_valid_lists(self) -> Bool {
 }
 
 pub inline fn Image.string(self, number: Int) -> Segment {
+  proved require @strings_are_on_the_grid(), 0 <= number < @header.string_count
+  claim never panics
   claim result == @recorded(number)
 
   (x, y, dx, dy) = @string_fields(number)
@@ -259,6 +261,8 @@ pub inline fn Image.string(self, number: Int) -> Segment {
 }
 
 inline fn Image.string_fields(self, number: Int) -> (Int, Int, Int, Int) {
+  proved require 0 <= number < @header.string_count
+  claim never panics
   claim result == fields_at(@bytes, @header, @layout, number)
 
   position_width = @layout.position_width
@@ -274,7 +278,9 @@ inline fn Image.string_fields(self, number: Int) -> (Int, Int, Int, Int) {
 
 // The key of the square at this place in the sorted list.
 pub inline fn Image.key(self, place: Int) -> Int {
-  claim if place < @header.totals.square_count { result == @key_at(place) }
+  proved require 0 <= place < @header.totals.square_count
+  claim never panics
+  claim result == @key_at(place)
 
   @layout.keys.read(@bytes, place)
 }
@@ -282,6 +288,7 @@ pub inline fn Image.key(self, place: Int) -> Int {
 // The numbers of the strings in the square at this place.
 pub inline fn Image.listed(self, place: Int) -> gaps.Reader {
   proved require @lists_are_in_order(), 0 <= place < @header.totals.square_count
+  claim never panics
   claim result.remaining() == @list_at(place)
   claim every number in result.remaining() { 0 <= number < @header.string_count }
 
@@ -289,5 +296,9 @@ pub inline fn Image.listed(self, place: Int) -> gaps.Reader {
 }
 
 fn Image.list_start(self, place: Int) -> Int {
+  proved require 0 <= place <= @header.totals.square_count
+  claim never panics
+  claim result == @list_start_at(place)
+
   @layout.lists_start + @layout.offsets.read(@bytes, place)
 }

@@ -6,7 +6,7 @@
 part search_proof
 
 import ./geometry { Segment, share_a_point }
-import ./grid { Square, whole_harbor }
+import ./grid { Square, depth_limit, whole_harbor }
 import ./image { Image }
 import ./spots { Spot, passes_through }
 
@@ -39,6 +39,7 @@ pub fn find_crossed(image: Image, segment: Segment) -> Segment? {
 
   proof crossed_strings_are_met(image, segment)
   for place in Walk(image, segment) {
+    decreases key_limit(image) - _rest.searched_to
     invariant _rest.image == image, _rest.segment == segment
     invariant every number in 0..image.header.string_count {
       if image.is_complete() and share_a_point(image.recorded(number), segment) {
@@ -68,6 +69,7 @@ pub inline fn list_crossed(image: Image, segment: Segment) -> List<u32> {
   var numbers = List<u32>()
   proof crossed_strings_are_met(image, segment)
   for place in Walk(image, segment) {
+    decreases key_limit(image) - _rest.searched_to
     invariant _rest.image == image, _rest.segment == segment
     invariant every number in 0..image.header.string_count {
       if image.is_complete() and share_a_point(image.recorded(number), segment) {
@@ -104,7 +106,7 @@ type Walk {
   cursor: Cursor = Cursor { place: -1, end_key: 0 },
   searched_to: Int = 0,
 } where 0 <= starts_done <= 4
-  claim @image.is_well_formed(), @cursor.is_on(@image), @searched_to >= 0
+  claim @image.is_well_formed(), @cursor.is_on(@image), 0 <= @searched_to <= key_limit(@image)
   claim @starts_done == 4 or are_starts(@starts, @image, @segment)
   claim @starts_done == 4
     or (@square.is_within(@starts[@starts_done]) and @square.depth <= @image.header.totals.depth)
@@ -116,6 +118,12 @@ type Walk {
 
 spec fn Walk.next_key(self) -> Int {
   if @starts_done < 4 { @square.first_key(@image.header.totals.depth) } else { key_limit(@image) }
+}
+
+// Each step finishes a start, moves to a later key, or goes deeper at the same one.
+spec fn Walk.work_left(self) -> Int {
+  keys_left = key_limit(@image) - @next_key()
+  ((4 - @starts_done) << 64) + 32 * keys_left + (depth_limit - @square.depth)
 }
 
 // Whether the string shares a spot with the segment, in a square that's still to come.
@@ -142,6 +150,9 @@ inline fn Walk.new(image: Image, segment: Segment) -> Walk {
 
 Walk is Iterator {
   inline fn next(edit self) -> Int? {
+    claim never panics
+    claim terminates
+    claim result is none or @searched_to > old @searched_to
     claim @image == old @image, @segment == old @segment
     claim if result is some(place) { 0 <= place < @image.header.totals.square_count }
     claim every number in 0..@image.header.string_count {
@@ -152,7 +163,8 @@ Walk is Iterator {
 
     spec from = @searched_to
     while @starts_done < 4 {
-      invariant @image == old @image, @segment == old @segment
+      decreases @work_left()
+      invariant @image == old @image, @segment == old @segment, @searched_to >= from
       invariant route_avoids(@image, @segment, from, @searched_to)
 
       if @step() {
@@ -168,6 +180,8 @@ Walk is Iterator {
 // Tries one square, and returns true if that brings the cursor to a new place on the route.
 inline fn Walk.step(edit self) -> Bool {
   proved require @starts_done < 4
+  claim never panics
+  claim @work_left() < (old self).work_left(), @searched_to >= old @searched_to + Int(result)
   claim @image == old @image, @segment == old @segment
   claim if result {
     @cursor.place >= 0
@@ -259,7 +273,8 @@ spec fn Cursor.is_on(self, image: Image) -> Bool {
 // Moves forward to the square that has this key in it.
 inline fn Cursor.advance(edit self, image: Image, key: Int) {
   proved require image.keys_rise_from_zero(), @is_on(image), 0 <= key < key_limit(image)
-  claim @is_on(image), @place >= 0, key < @end_key
+  claim never panics
+  claim @is_on(image), @place >= 0, key < @end_key <= key_limit(image)
   claim self == old self or image.key_at(@place) <= key
 
   proof keys_keep_rising(image, @place + 1)
@@ -279,6 +294,7 @@ inline fn Cursor.advance(edit self, image: Image, key: Int) {
     count -= half
   }
 
+  proof keys_keep_rising(image, place + 1)
   @place = place
   @end_key = if place + 1 < totals.square_count {
     image.key(place + 1)
