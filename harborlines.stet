@@ -7,7 +7,7 @@
 pub module
 
 import ./index/geometry { share_a_point }
-import ./index/image { Image }
+import ./index/image { Image, is_damaged_copy }
 import ./index/search
 import ./index/shifts { is_tried_before, shifted }
 
@@ -44,6 +44,11 @@ pub fn load(take bytes: List<u8>) -> Chart fails Damaged {
   // A chart that arrives whole is accepted, and is the same chart.
   claim every sent: Chart {
     if sent.bytes() == bytes { succeeds and identical(result, sent) }
+  }
+
+  // One that's cut short, added to or changed in any one byte is refused.
+  claim every sent: Chart {
+    if is_damaged_copy(bytes, sent.bytes()) { fails }
   }
 
   Chart { image: image.load(bytes) }

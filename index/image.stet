@@ -1,6 +1,6 @@
 // An index as the bytes that a plotter holds: writing them, and reading their parts in place.
 
-part meaning, encoding_proof
+part meaning, encoding_proof, damage_proof
 
 import crc
 import ./bits
@@ -195,6 +195,12 @@ pub fn load(take bytes: List<u8>) -> Image fails Damaged {
   claim if succeeds { result.bytes == bytes and result.is_well_formed() }
   claim every sent: Image {
     if sent.is_well_formed() and sent.bytes == bytes { succeeds and result == sent }
+  }
+
+  claim if succeeds {
+    every sent: Image { not is_damaged_copy(bytes, sent.bytes) }
+  } by {
+    damage_shows(result, sent)
   }
 
   if bytes.le32(0) != layout.signature { fail :not_an_index }

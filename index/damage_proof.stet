@@ -1,0 +1,62 @@
+// Why an image that's been cut short, added to or changed in one byte isn't an image any more.
+
+part of image
+
+// Whether the bytes are the original cut short, with more at the end, or with one byte changed.
+pub spec fn is_damaged_copy(bytes: [u8], original: [u8]) -> Bool {
+  if bytes.size != original.size {
+    return bytes.is_prefix_of(original) or original.is_prefix_of(bytes)
+  }
+
+  any at, byte in bytes {
+    byte != original[at] and bytes == original.with_item_at(at, byte)
+  }
+}
+
+proof fn damage_shows(copied: Image, original: Image) {
+  claim not is_damaged_copy(copied.bytes, original.bytes)
+
+  if copied.bytes.is_prefix_of(original.bytes) or original.bytes.is_prefix_of(copied.bytes) {
+    same_start_has_same_header(copied, original)
+  } else if copied.bytes.size == original.bytes.size {
+    prove every at, byte in copied.bytes {
+      if copied.bytes == original.bytes.with_item_at(at, byte) { byte == original.bytes[at] }
+    } by {
+      change_breaks_seal(original.bytes, at, byte)
+    }
+  }
+}
+
+proof fn same_start_has_same_header(a: Image, b: Image) {
+  require a.bytes[..layout.header_size] == b.bytes[..layout.header_size]
+  claim a.header == b.header
+
+  prove every at in 8..=28 {
+    bits.field(a.bytes, 8 * at, 32) == bits.field(b.bytes, 8 * at, 32)
+  } by {
+    bits.word_is_field(a.bytes, at)
+    bits.word_is_field(b.bytes, at)
+  }
+
+  prove every at in 32..layout.header_size {
+    bits.field(a.bytes, 8 * at, 8) == bits.field(b.bytes, 8 * at, 8)
+  } by {
+    bits.byte_is_field(a.bytes, at)
+    bits.byte_is_field(b.bytes, at)
+  }
+}
+
+proof fn change_breaks_seal(bytes: [u8], at: Int, byte: u8) {
+  require is_sealed(bytes), 0 <= at < bytes.size
+
+  spec changed = bytes.with_item_at(at, byte)
+  claim if is_sealed(changed) { byte == bytes[at] }
+
+  from = layout.checked_from
+  if at < from {
+    prove changed[from..] == bytes[from..]
+  } else {
+    prove changed[from..] == bytes[from..].with_item_at(at - from, byte)
+    crc.crc32_shows_change(0, bytes[from..], at - from, byte)
+  }
+}
