@@ -50,6 +50,11 @@ pub fn size_in_bits(numbers: [u32]) -> Int {
   if numbers.is_empty() { 0 } else { prefix_bits + numbers.size * gap_width(numbers) }
 }
 
+// The bits that a list of every number below `count` takes.
+pub fn size_of_all(count: Size) -> Int {
+  if count == 0 { 0 } else { prefix_bits + count }
+}
+
 pub fn write(edit writer: bits.Writer, numbers: [u32]) {
   spec start = (old writer).position()
 

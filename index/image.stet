@@ -9,7 +9,7 @@ import ./geometry { Segment }
 import ./grid { Depth, Grid }
 import ./layout { Header, Layout, Table }
 import ./spots { Spot, passes_through }
-import ./tree { Leaf, Tree }
+import ./tree { Leaf, Totals, Tree }
 
 // The header and the layout are worked out from the bytes once, so that no query has to.
 pub type Image { pub readonly bytes: List<u8>, pub readonly header: Header, layout: Layout }
@@ -47,14 +47,18 @@ pub fn build(strings: [Segment], max_bytes: Size, cap: Cap = layout.max_size) ->
   var longest = 0
   for string in strings { longest = max(longest, string.extent()) }
 
-  string_count = strings.size
-  grown = tree.grow(strings, harbor, totals => {
-    Header { grid: harbor, longest: u32(longest), string_count, totals }.layout().size <= allowed
-  })
+  totals = Totals.of_one_square(strings.size)
+  smallest = Header { grid: harbor, longest: u32(longest), string_count: strings.size, totals }
+  needed = smallest.layout().size
+  if needed > allowed { fail TooLarge { needed, allowed } }
 
-  header = Header { grid: harbor, longest: u32(longest), string_count, totals: grown.totals }
+  grown = tree.grow(
+    strings,
+    harbor,
+    tried => Header { ..smallest, totals: tried }.layout().size <= allowed,
+  )
+  header = Header { ..smallest, totals: grown.totals }
   places = header.layout()
-  if places.size > allowed { fail TooLarge { needed: places.size, allowed } }
   proof squares_fit_their_keys(grown.leaves, grown.totals.depth)
   image = Image { bytes: encode(header, strings, grown.leaves), header, layout: places }
   proof written_image_is_right(image, strings, grown)

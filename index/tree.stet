@@ -35,8 +35,9 @@ pub spec fn is_listed(numbers: [u32], number: Int) -> Bool {
 // What the size of an index depends on, apart from its strings.
 pub data Totals { square_count: Int, depth: Depth, list_bits: Int }
 
-pub spec fn Totals.are_for_one_square(self, string_count: Int) -> Bool {
-  @square_count == 1 and @depth == 0 and @list_bits <= 5 + string_count <= 5 + (1 << 32)
+// The totals of a tree in which no square is split.
+pub fn Totals.of_one_square(string_count: Size) -> Totals {
+  Totals { square_count: 1, depth: 0, list_bits: gaps.size_of_all(string_count) }
 }
 
 // The leaves are in order of their keys, and cover the grid exactly once.
@@ -64,18 +65,19 @@ pub spec fn tile_the_keys(leaves: [Leaf], depth: Depth) -> Bool {
 }
 
 // Splits squares until none is crowded, or no more splits fit. The fullest go first, so that a
-// tight budget is spent where it saves the most. If nothing fits, the tree is one square.
+// tight budget is spent where it saves the most.
 pub fn grow(strings: [Segment], grid: Grid, fits: fn(Totals) -> Bool) -> Tree {
   proved require every string in strings { grid.holds(string) }
+  proved require fits(Totals.of_one_square(strings.size))
   claim result.is_right_for(strings, grid)
-  claim result.totals.are_for_one_square(strings.size) or fits(result.totals)
+  claim fits(result.totals)
 
   root = Leaf { square: whole_harbor, numbers: List.filled_by(strings.size, i => u32(i)) }
   proof if strings.size > 0 { gaps.all_the_numbers_take_a_bit_each(root.numbers) }
-  var totals = Totals { square_count: 1, depth: 0, list_bits: gaps.size_in_bits(root.numbers) }
+  var totals = Totals.of_one_square(strings.size)
   var waiting = Heap.of([root], is_fuller), leaves = List<Leaf>()
   while waiting.pop(is_fuller) is some(leaf) {
-    invariant totals.are_for_one_square(strings.size) or fits(totals)
+    invariant fits(totals)
     invariant totals.square_count == waiting.size + leaves.size, totals.depth <= grid.level
     invariant totals.list_bits == list_bits_of(waiting.items()) + list_bits_of(leaves)
     invariant every each in waiting.items() {
