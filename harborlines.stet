@@ -25,6 +25,9 @@ pub type Chart { image: Image }
 // Makes a chart of at most max_bytes. Less room means fewer squares and slower queries, but never a
 // different answer. It fails only if there's no room for the strings in a single square.
 pub fn build(strings: [Segment], max_bytes: Size) -> Chart fails TooLarge {
+  claim never panics
+  claim terminates
+
   // It fits the plotter and the format, and no string is dropped or moved to make it fit.
   claim if succeeds { result.bytes().size <= min(max_bytes, 512 * 1024 * 1024) }
   claim if succeeds { result.strings() == strings and result.is_complete() }

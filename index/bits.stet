@@ -14,7 +14,7 @@ pub type Width = Int where 0 <= it <= max_width
 pub type Field = Int where 0 <= it < 1 << max_width
 
 pub fn width_of(value: Field) -> Width {
-  claim value < 1 << result
+  claim value < 1 << result, result == 0 or value >= 1 << (result - 1)
 
   u64(value).bit_width()
 }
@@ -72,6 +72,7 @@ pub spec fn Writer.follows(self, earlier: Writer) -> Bool {
 
 pub fn Writer.put(edit self, value: Field, width: Width) {
   require value < 1 << width
+  claim never panics
   claim @follows(old self), @position() == (old self).position() + width
   claim every finished: List<u8> {
     if @leads_to(finished) { field(finished, (old self).position(), width) == value }

@@ -2,12 +2,16 @@
 
 part of image
 
-// The header counts these strings and this tree, and its fields are wide enough for them.
+// The header counts these strings and this tree.
 spec fn describes(header: Header, strings: [Segment], grown: Tree) -> Bool {
   header.string_count == strings.size
     and header.totals == grown.totals
     and grown.is_right_for(strings, header.grid)
     and every string in strings { header.grid.holds(string) }
+}
+
+spec fn fits_fields(header: Header, string: Segment) -> Bool {
+  header.grid.holds(string) and string.extent() <= header.longest
 }
 
 spec fn has_strings(bytes: [u8], header: Header, places: Layout, strings: [Segment]) -> Bool {

@@ -29,6 +29,12 @@ pub spec fn is_whole(bytes: [u8], start: Int, end: Int) -> Bool {
   start == end or (gap_bits > 0 and gap_bits % width_at(bytes, start) == 0)
 }
 
+pub spec fn is_rising(numbers: [u32]) -> Bool {
+  every j in 0..numbers.size {
+    every i in 0..j { numbers[i] < numbers[j] }
+  }
+}
+
 // The bits that a list takes.
 pub spec fn size_of(numbers: [u32]) -> Int {
   opaque
@@ -45,6 +51,8 @@ pub spec fn spells(bytes: [u8], start: Int, end: Int, numbers: [u32]) -> Bool {
 }
 
 pub fn size_in_bits(numbers: [u32]) -> Int {
+  proved require is_rising(numbers)
+  claim never panics
   claim result == size_of(numbers)
 
   if numbers.is_empty() { 0 } else { prefix_bits + numbers.size * gap_width(numbers) }
@@ -58,6 +66,8 @@ pub fn size_of_all(count: Size) -> Int {
 pub fn write(edit writer: bits.Writer, numbers: [u32]) {
   spec start = (old writer).position()
 
+  proved require is_rising(numbers)
+  claim never panics
   claim writer.follows(old writer), writer.position() == start + size_of(numbers)
   claim every finished: List<u8> {
     if writer.leads_to(finished) { spells(finished, start, writer.position(), numbers) }
@@ -133,7 +143,10 @@ fn gap_before(numbers: [u32], i: Int) -> u32 {
 
 // This is never 0, or lists of different lengths would be the same size.
 fn gap_width(numbers: [u32]) -> GapWidth {
+  proved require is_rising(numbers)
+  claim never panics
   claim result == width_for(numbers)
+  claim every i in 0..numbers.size { gap(numbers, i) < 1 << result }
 
   var widest = u32(1)
   for i in 0..numbers.size {

@@ -30,6 +30,7 @@ spec fn gap(numbers: [u32], i: Int) -> Int {
 // The widest of the first `count` gaps, and at least 1.
 spec fn widest_gap(numbers: [u32], count: Int) -> Int {
   claim 1 <= result < 1 << 32
+  claim every i in 0..count { gap(numbers, i) <= result }
 
   if count <= 0 { 1 } else { max(widest_gap(numbers, count - 1), gap(numbers, count - 1)) }
 }

@@ -187,6 +187,8 @@ pub spec fn Square.has_key(self, key: Int, depth: Int) -> Bool {
 
 // The key of the square's southwest corner, in a tree that's `depth` deep.
 pub fn Square.key(self, depth: Depth) -> Int {
+  proved require @depth <= depth
+  claim never panics
   claim result == @first_key(depth) by { keys_are_in_range(self, depth) }
 
   Int(spread_bits(@column) | (spread_bits(@row) << 1)) * @key_count(depth)
@@ -194,6 +196,8 @@ pub fn Square.key(self, depth: Depth) -> Int {
 
 // How many keys are inside the square. They're consecutive, and start at its own.
 pub fn Square.key_count(self, depth: Depth) -> Int {
+  proved require @depth <= depth
+  claim never panics
   claim result == @end_key(depth) - @first_key(depth), (result == 1) == (@depth == depth)
 
   1 << (2 * (depth - @depth))

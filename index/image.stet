@@ -30,6 +30,7 @@ TooLarge is Shown {
 // Only a test lowers the cap, so that it needn't build 512 MiB to reach it.
 pub fn build(strings: [Segment], max_bytes: Size, cap: Cap = layout.max_size) -> Image
     fails TooLarge {
+  claim never panics
   claim if fails refusal {
     min(max_bytes, cap) == refusal.allowed < refusal.needed <= 52 + 17 * strings.size
   }
@@ -45,7 +46,12 @@ pub fn build(strings: [Segment], max_bytes: Size, cap: Cap = layout.max_size) ->
   allowed = min(max_bytes, cap)
   harbor = Grid.around(strings)
   var longest = 0
-  for string in strings { longest = max(longest, string.extent()) }
+  for done, string in strings {
+    invariant 0 <= longest < 1 << 32,
+      every earlier in strings[..done] { earlier.extent() <= longest }
+
+    longest = max(longest, string.extent())
+  }
 
   totals = Totals.of_one_square(strings.size)
   smallest = Header { grid: harbor, longest: u32(longest), string_count: strings.size, totals }
@@ -69,6 +75,9 @@ fn encode(header: Header, strings: [Segment], leaves: [Leaf]) -> List<u8> {
   proved require header.is_possible(), header.string_count == strings.size
   proved require header.totals.square_count == leaves.size
   proved require header.totals.list_bits == tree.list_bits_of(leaves)
+  proved require every string in strings { fits_fields(header, string) }
+  proved require every leaf in leaves { leaf.square.depth <= header.totals.depth }
+  claim never panics
   claim is_sealed(result), header.is_in(result), result.size == header.layout().size
   claim has_tables(result, header, header.layout(), strings, leaves)
 
@@ -89,7 +98,8 @@ fn encode(header: Header, strings: [Segment], leaves: [Leaf]) -> List<u8> {
 
 fn write_strings(edit writer: bits.Writer, header: Header, places: Layout, strings: [Segment]) {
   proved require writer.position() == layout.strings_start
-  proved require places.string_width == 2 * (places.position_width + places.delta_width)
+  proved require places == header.layout(), every string in strings { fits_fields(header, string) }
+  claim never panics
   claim writer.follows(old writer)
   claim writer.position() == layout.strings_start + strings.size * places.string_width
   claim every finished: List<u8> {
@@ -111,7 +121,9 @@ fn write_strings(edit writer: bits.Writer, header: Header, places: Layout, strin
 }
 
 fn write_keys(edit writer: bits.Writer, keys: Table, depth: Depth, leaves: [Leaf]) {
-  proved require writer.position() == keys.start
+  proved require writer.position() == keys.start, keys.width == 2 * depth
+  proved require every leaf in leaves { leaf.square.depth <= depth }
+  claim never panics
   claim writer.follows(old writer), writer.position() == keys.start + leaves.size * keys.width
   claim every finished: List<u8> {
     if writer.leads_to(finished) { has_keys(finished, keys, depth, leaves) }
@@ -123,12 +135,14 @@ fn write_keys(edit writer: bits.Writer, keys: Table, depth: Depth, leaves: [Leaf
       if writer.leads_to(finished) { has_keys(finished, keys, depth, leaves[..place]) }
     }
 
+    proof grid.keys_are_in_range(leaf.square, depth)
     writer.put(leaf.square.key(depth), keys.width)
   }
 }
 
 fn write_offsets(edit writer: bits.Writer, offsets: Table, leaves: [Leaf]) {
-  proved require writer.position() == offsets.start
+  proved require writer.position() == offsets.start, tree.list_bits_of(leaves) < 1 << offsets.width
+  claim never panics
   claim writer.follows(old writer)
   claim writer.position() == offsets.start + (leaves.size + 1) * offsets.width
   claim every finished: List<u8> {
@@ -136,6 +150,7 @@ fn write_offsets(edit writer: bits.Writer, offsets: Table, leaves: [Leaf]) {
   }
 
   var offset = 0
+  proof offsets_add_up(leaves)
   for place, leaf in leaves {
     invariant writer.follows(old writer), writer.position() == offsets.start + place * offsets.width
     invariant offset == offset_of(leaves, place)
@@ -153,6 +168,7 @@ fn write_offsets(edit writer: bits.Writer, offsets: Table, leaves: [Leaf]) {
 fn write_lists(edit writer: bits.Writer, leaves: [Leaf]) {
   spec start = (old writer).position()
 
+  claim never panics
   claim writer.follows(old writer)
   claim writer.position() == start + tree.list_bits_of(leaves) by { offsets_add_up(leaves) }
   claim every finished: List<u8> {

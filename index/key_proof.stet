@@ -100,6 +100,15 @@ pub proof fn keys_are_in_range(square: Square, depth: Depth) {
   claim 0 <= square.first_key(depth) < square.end_key(depth) <= 1 << (2 * depth)
 }
 
+pub proof fn order_is_the_same_at_any_depth(a: Square, b: Square, depth: Depth) {
+  require a.depth <= depth, b.depth <= depth, a.first_key(depth_limit) <= b.first_key(depth_limit)
+  claim a.first_key(depth) <= b.first_key(depth)
+
+  scale = 2 * (depth_limit - depth)
+  prove a.first_key(depth_limit) == a.first_key(depth) << scale
+  prove b.first_key(depth_limit) == b.first_key(depth) << scale
+}
+
 // A square has the key of each of the smallest squares that's within it, and no other.
 pub proof fn has_the_keys_within_it(square: Square, smallest: Square) {
   require square.depth <= smallest.depth

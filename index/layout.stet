@@ -14,7 +14,7 @@
 
 import ./bits { Width }
 import ./grid { Grid, Level }
-import ./tree { Totals }
+import ./tree { StringCount, Totals }
 
 pub const signature: u32 = 0x314c_4248
 pub const checksum_at = 4
@@ -27,7 +27,7 @@ pub const max_size = 1 << 29
 pub data Header {
   grid: Grid,
   longest: u32,  // No string runs farther than this along either axis.
-  string_count: Size,
+  string_count: StringCount,
   totals: Totals,
 }
 
@@ -35,8 +35,8 @@ pub data Header {
 pub spec fn Header.is_possible(self) -> Bool {
   @totals.depth <= @grid.level
     and 1 <= @totals.square_count <= 1 << (2 * @totals.depth)
-    and @totals.square_count < 1 << 32
-    and @string_count <= @totals.list_bits < 1 << 32
+    and @string_count <= @totals.list_bits
+    and @totals.fit_a_header()
 }
 
 pub spec fn Header.is_in(self, bytes: [u8]) -> Bool {
@@ -54,7 +54,8 @@ pub spec fn Header.is_in(self, bytes: [u8]) -> Bool {
 
 // This starts after the signature and the checksum, which are filled in last.
 pub fn Header.write(self, edit writer: bits.Writer) {
-  proved require writer.position() == 8 * checked_from
+  proved require @is_possible(), writer.position() == 8 * checked_from
+  claim never panics
   claim writer.follows(old writer), writer.position() == strings_start
   claim every finished: List<u8> {
     if writer.leads_to(finished) { @is_in(finished) }
@@ -131,6 +132,8 @@ pub data Layout {
 pub const strings_start = 8 * header_size
 
 pub fn Header.layout(self) -> Layout {
+  claim never panics
+
   delta_width = bits.width_of(2 * Int(@longest))
   string_width = 2 * (@grid.level + delta_width)
   keys = Table { start: strings_start + @string_count * string_width, width: 2 * @totals.depth }

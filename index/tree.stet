@@ -6,7 +6,7 @@ import ./gaps
 import ./geometry { Segment }
 import ./grid {
   Depth, Grid, Square, depth_limit, has_the_keys_that_it_covers, keys_are_in_range, offset_splits,
-  whole_harbor,
+  order_is_the_same_at_any_depth, whole_harbor,
 }
 import ./spots { Spot, passes_through }
 
@@ -15,7 +15,8 @@ import ./spots { Spot, passes_through }
 const crowd_limit = 32
 
 // A square that isn't split, and the rising numbers of the strings that touch it.
-pub data Leaf { square: Square, numbers: List<u32> }
+pub type Leaf { pub readonly square: Square, pub readonly numbers: List<u32> }
+  claim gaps.is_rising(@numbers)
 
 // Whether the leaf lists every string that passes through its square, and only ones that exist.
 pub spec fn Leaf.lists_its_strings(self, strings: [Segment], grid: Grid) -> Bool {
@@ -32,11 +33,20 @@ pub spec fn is_listed(numbers: [u32], number: Int) -> Bool {
   any listed in numbers { listed == number }
 }
 
+// These ranges are wide enough for any list of strings, and narrow enough that working out the size
+// of its index can't overflow.
+pub type StringCount = Int where 0 <= it <= 1 << 48
+pub type SquareCount = Int where 0 <= it < 1 << 40
+pub type BitCount = Int where 0 <= it < 1 << 49
+
 // What the size of an index depends on, apart from its strings.
-pub data Totals { square_count: Int, depth: Depth, list_bits: Int }
+pub data Totals { square_count: SquareCount, depth: Depth, list_bits: BitCount }
+
+// Whether the header's 32-bit fields can hold these.
+pub spec fn Totals.fit_a_header(self) -> Bool { @square_count < 1 << 32 and @list_bits < 1 << 32 }
 
 // The totals of a tree in which no square is split.
-pub fn Totals.of_one_square(string_count: Size) -> Totals {
+pub fn Totals.of_one_square(string_count: StringCount) -> Totals {
   Totals { square_count: 1, depth: 0, list_bits: gaps.size_of_all(string_count) }
 }
 
@@ -69,15 +79,23 @@ pub spec fn tile_the_keys(leaves: [Leaf], depth: Depth) -> Bool {
 pub fn grow(strings: [Segment], grid: Grid, fits: fn(Totals) -> Bool) -> Tree {
   proved require every string in strings { grid.holds(string) }
   proved require fits(Totals.of_one_square(strings.size))
+  proved require Totals.of_one_square(strings.size).fit_a_header()
+  proved require every totals: Totals {
+    if totals.depth > 0 and fits(totals) { totals.fit_a_header() }
+  }
+
+  claim never panics
+  claim terminates
   claim result.is_right_for(strings, grid)
-  claim fits(result.totals)
+  claim fits(result.totals), result.totals.fit_a_header()
 
   root = Leaf { square: whole_harbor, numbers: List.filled_by(strings.size, i => u32(i)) }
   proof if strings.size > 0 { gaps.all_the_numbers_take_a_bit_each(root.numbers) }
   var totals = Totals.of_one_square(strings.size)
   var waiting = Heap.of([root], is_fuller), leaves = List<Leaf>()
   while waiting.pop(is_fuller) is some(leaf) {
-    invariant fits(totals)
+    decreases work_left(waiting.items())
+    invariant fits(totals), totals.fit_a_header()
     invariant totals.square_count == waiting.size + leaves.size, totals.depth <= grid.level
     invariant totals.list_bits == list_bits_of(waiting.items()) + list_bits_of(leaves)
     invariant every each in waiting.items() {
@@ -115,6 +133,7 @@ pub fn grow(strings: [Segment], grid: Grid, fits: fn(Totals) -> Bool) -> Tree {
           quarters_share_out_keys(added, leaf.square, key, depth)
         }
 
+        proof quarters_are_less_work(added, leaf.square)
         continue
       }
     }
@@ -122,7 +141,8 @@ pub fn grow(strings: [Segment], grid: Grid, fits: fn(Totals) -> Bool) -> Tree {
     leaves.push(leaf)
   }
 
-  leaves.sort_by_int(leaf => leaf.square.key(totals.depth))
+  // The order of keys is the same at any depth, and every square has a key at this one.
+  leaves.sort_by_int(leaf => leaf.square.key(depth_limit))
   proof sorted_leaves_tile(leaves, totals.depth)
   proof every_string_takes_a_bit(leaves, strings, grid, totals.depth)
   Tree { leaves, totals }
@@ -133,13 +153,19 @@ fn is_fuller(a: Leaf, b: Leaf) -> Bool { a.numbers.size > b.numbers.size }
 // Strings that are much longer than the square don't count. A split would copy them into about two
 // quarters each, and could go on for a very long time without parting those that lie together.
 fn is_crowded(leaf: Leaf, strings: [Segment], grid: Grid) -> Bool {
+  proved require leaf.lists_its_strings(strings, grid), leaf.square.depth <= grid.level
+  claim never panics
+  claim if result { leaf.square.depth < grid.deepest() }
+
   if leaf.square.depth == grid.deepest() { return false }
   longest = 2 * grid.side(leaf.square)
   leaf.numbers.count(number => strings[number].extent() <= longest) > crowd_limit
 }
 
 fn split(leaf: Leaf, strings: [Segment], grid: Grid) -> List<Leaf> {
-  proved require leaf.lists_its_strings(strings, grid)
+  proved require leaf.lists_its_strings(strings, grid), leaf.square.depth < grid.deepest()
+  claim never panics
+  claim every quarter in result { quarter.numbers.size <= leaf.numbers.size }
   claim are_quarters(result, leaf.square)
   claim every quarter in result { quarter.lists_its_strings(strings, grid) }
 
@@ -147,8 +173,10 @@ fn split(leaf: Leaf, strings: [Segment], grid: Grid) -> List<Leaf> {
 }
 
 fn Leaf.quarter(self, which: Int, strings: [Segment], grid: Grid) -> Leaf {
-  claim result.square == @square.quarter(which)
-  claim if @lists_its_strings(strings, grid) { result.lists_its_strings(strings, grid) }
+  proved require 0 <= which < 4, @lists_its_strings(strings, grid), @square.depth < grid.deepest()
+  claim never panics
+  claim result.square.depth == @square.depth + 1, result.square.path() == 4 * @square.path() + which
+  claim result.lists_its_strings(strings, grid), result.numbers.size <= @numbers.size
 
   square = @square.quarter(which)
   prove every spot: Spot {
@@ -161,6 +189,12 @@ fn Leaf.quarter(self, which: Int, strings: [Segment], grid: Grid) -> Leaf {
 }
 
 fn Totals.after_split(self, leaf: Leaf, quarters: [Leaf]) -> Totals {
+  proved require @fit_a_header(),
+    gaps.size_of(leaf.numbers) <= @list_bits,
+    leaf.square.depth < depth_limit
+  proved require quarters.size == 4,
+    every quarter in quarters { quarter.numbers.size <= leaf.numbers.size }
+  claim never panics
   claim result.list_bits == @list_bits + list_bits_of(quarters) - gaps.size_of(leaf.numbers)
 
   added_bits = quarters.sum(quarter => gaps.size_in_bits(quarter.numbers))

@@ -9,6 +9,24 @@ spec fn owners(leaves: [Leaf], key: Int, depth: Int) -> Int {
 
 pub spec fn list_bits_of(leaves: [Leaf]) -> Int { leaves.sum(leaf => gaps.size_of(leaf.numbers)) }
 
+// A square counts for more than its four quarters do together.
+spec fn work_on(square: Square) -> Int {
+  claim result > 0
+
+  1 << (3 * (depth_limit - square.depth))
+}
+
+spec fn work_left(waiting: [Leaf]) -> Int { waiting.sum(leaf => work_on(leaf.square)) }
+
+proof fn quarters_are_less_work(quarters: [Leaf], square: Square) {
+  require are_quarters(quarters, square)
+  claim work_left(quarters) < work_on(square)
+
+  prove every quarter in quarters { 8 * work_on(quarter.square) == work_on(square) } by {
+    cases square.depth
+  }
+}
+
 spec fn are_quarters(quarters: [Leaf], square: Square) -> Bool {
   quarters.size == 4 and every which, quarter in quarters {
     quarter.square.depth == square.depth + 1 and quarter.square.path() == 4 * square.path() + which
@@ -43,7 +61,7 @@ proof fn sorted_leaves_tile(leaves: [Leaf], depth: Depth) {
   require every key in 0..1 << (2 * depth) { owners(leaves, key, depth) == 1 }
   require every j in 0..leaves.size {
     every i in 0..j {
-      leaves[i].square.first_key(depth) <= leaves[j].square.first_key(depth)
+      leaves[i].square.first_key(depth_limit) <= leaves[j].square.first_key(depth_limit)
     }
   }
 
@@ -61,6 +79,7 @@ proof fn sorted_leaves_tile(leaves: [Leaf], depth: Depth) {
       leaves[i].square.end_key(depth) <= leaves[j].square.first_key(depth)
     }
   } by {
+    order_is_the_same_at_any_depth(leaves[i].square, leaves[j].square, depth)
     two_owners(leaves, i, j, leaves[j].square.first_key(depth), depth)
   }
 
