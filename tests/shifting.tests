@@ -1,7 +1,7 @@
 import harborlines { Segment, Shift, Step, build }
 import random
 import ./plain
-import ./samples { all_waters, highest, lowest }
+import ./samples { Waters, all_waters, highest, lowest }
 
 fn shift_among(strings: [Segment], proposed: Segment, step: Step, max_distance: u32) -> Shift? {
   build(strings, 1 << 20).find_clear_shift(proposed, step, max_distance)
@@ -92,5 +92,26 @@ test "no suggestion crosses a recorded string, however far it goes" (seed: Int) 
       shift = chart.find_clear_shift(proposed, step, 0xffff_ffff) else continue
       expect plain.crossings(strings, shift.string) == []
     }
+  }
+}
+
+// The plain version only reaches short distances, so this checks the long ones by trigonometry.
+test "a shift of any size is at right angles, and within half a unit along each axis" (seed: Int) {
+  var rng = random.new(seed)
+  for bits in 0..30 {
+    waters = Waters { low: -(1 << 29), high: 1 << 29, longest: 1 << rng.below(31) }
+    proposed = waters.draw(edit rng)
+    step = rng.between(2, 2 << bits)
+    shift = shift_among([proposed], proposed, u32(step), u32(step))
+      else panic("a string is clear of itself two units away")
+
+    across = F64(proposed.end.x - proposed.start.x)
+    up = F64(proposed.end.y - proposed.start.y)
+    bearing = across.atan2(up)
+    expect shift.distance == step
+    expect (F64(shift.string.start.x - proposed.start.x) - F64(step) * bearing.cos()).abs()
+      < 0.50001
+    expect (F64(shift.string.start.y - proposed.start.y) + F64(step) * bearing.sin()).abs()
+      < 0.50001
   }
 }
