@@ -83,8 +83,7 @@ pub fn Writer.put(edit self, value: Field, width: Width) {
   spec joined = word
   proof joining_keeps_both(@pending, @pending_bits, value, width)
   while count >= 8 {
-    invariant 0 <= count < 64, word < 1 << count, @blank_size <= @bytes.size
-    invariant 8 * @bytes.size + count == before.position() + width
+    // Moving a byte out of the word changes none of the bits that have been written.
     invariant every finished: List<u8> {
       if starts_with(finished, @bytes, @blank_size, word, count) {
         starts_with(finished, before.bytes, @blank_size, joined, before.pending_bits + width)

@@ -27,18 +27,11 @@ proof fn field_splits(bytes: [u8], at: Int, low: Size, high: Size) {
 
 pub proof fn byte_is_field(bytes: [u8], at: Size) {
   claim field(bytes, 8 * at, 8) == byte_or_zero(bytes, at)
-
-  low_bits.byte_is_number(bytes, at)
 }
 
 pub proof fn word_is_field(bytes: [u8], at: Size) {
   require at + 4 <= bytes.size
   claim field(bytes, 8 * at, 32) == bytes.load_le32(at)
-
-  field_splits(bytes, 8 * at, 8, 24)
-  field_splits(bytes, 8 * (at + 1), 8, 16)
-  field_splits(bytes, 8 * (at + 2), 8, 8)
-  prove every i in at..at + 4 { field(bytes, 8 * i, 8) == bytes[i] } by { byte_is_field(bytes, i) }
 }
 
 proof fn joining_keeps_both(low: u64, low_width: Int, high: Field, high_width: Width) {
@@ -54,7 +47,6 @@ proof fn joining_keeps_both(low: u64, low_width: Int, high: Field, high_width: W
     }
   } by {
     field_splits(bytes, at, low_width, high_width)
-    cases low_width
   }
 }
 
@@ -79,6 +71,5 @@ proof fn last_byte_keeps_bits(word: u64, count: Int) {
   } by {
     field_splits(finished, 8 * at, count, 8 - count)
     byte_is_field(finished, at)
-    cases count
   }
 }

@@ -102,6 +102,8 @@ proof fn parallel_segments_meet(a: Segment, b: Segment) {
     prove meet_at(a, b, Fractions { along_a: at.1, along_b: at.0, whole: at.1 })
   } else if lies_on(b.start, a) {
     at = place_on(b.start, a)
+
+    // The same goes for an end of b that's on a.
     prove meet_at(a, b, Fractions { along_a: at.0, along_b: 0, whole: at.1 })
   } else {
     at = place_on(b.end, a)

@@ -40,9 +40,6 @@ proof fn same_start_has_same_header(a: Image, b: Image) {
 
   prove every at in 32..layout.header_size {
     bits.field(a.bytes, 8 * at, 8) == bits.field(b.bytes, 8 * at, 8)
-  } by {
-    bits.byte_is_field(a.bytes, at)
-    bits.byte_is_field(b.bytes, at)
   }
 }
 
@@ -53,10 +50,7 @@ proof fn change_breaks_seal(bytes: [u8], at: Int, byte: u8) {
   claim if is_sealed(changed) { byte == bytes[at] }
 
   from = layout.checked_from
-  if at < from {
-    prove changed[from..] == bytes[from..]
-  } else {
-    prove changed[from..] == bytes[from..].with_item_at(at - from, byte)
-    crc.crc32_shows_change(0, bytes[from..], at - from, byte)
-  }
+
+  // An earlier byte is part of the signature or the checksum, and leaves the rest as it was.
+  if at >= from { crc.crc32_shows_change(0, bytes[from..], at - from, byte) }
 }

@@ -36,10 +36,6 @@ spec fn offset_of(leaves: [Leaf], place: Int) -> Int {
 proof fn offsets_add_up(leaves: [Leaf]) {
   claim offset_of(leaves, leaves.size) == tree.list_bits_of(leaves)
   claim every place in 0..=leaves.size { offset_of(leaves, place) <= tree.list_bits_of(leaves) }
-
-  prove every place in 0..=leaves.size {
-    offset_of(leaves, place) == tree.list_bits_of(leaves[..place])
-  }
 }
 
 spec fn has_offsets(bytes: [u8], offsets: Table, leaves: [Leaf], count: Int) -> Bool {
@@ -76,10 +72,6 @@ proof fn squares_fit_their_keys(leaves: [Leaf], depth: Depth) {
   require tree.tile_the_keys(leaves, depth), every leaf in leaves { leaf.square.depth <= depth }
   claim leaves.size <= 1 << (2 * depth)
 
-  prove every leaf in leaves { leaf.square.first_key(depth) < leaf.square.end_key(depth) } by {
-    grid.keys_are_in_range(leaf.square, depth)
-  }
-
   prove every place in 0..leaves.size { place < leaves[place].square.end_key(depth) }
 }
 
@@ -91,19 +83,16 @@ proof fn written_image_is_right(image: Image, strings: [Segment], grown: Tree) {
 
   depth = grown.totals.depth
   offsets_add_up(grown.leaves)
-  prove every number, string in strings { image.recorded(number) == string }
   prove every place, leaf in grown.leaves {
     image.key_at(place) == leaf.square.first_key(depth)
       and image.key_at(place + 1) == leaf.square.end_key(depth)
   }
 
   prove every place, leaf in grown.leaves { image.list_at(place) == leaf.numbers }
-  prove image.strings_are_on_the_grid()
   prove every place, leaf in grown.leaves { image.key_at(place) < image.key_at(place + 1) } by {
     grid.keys_are_in_range(leaf.square, depth)
   }
 
-  prove image.keys_rise_from_zero()
   prove every place in 0..grown.leaves.size { image.list_is_valid(place) } by {
     prove grown.leaves[place].lists_its_strings(strings, image.header.grid)
   }

@@ -115,7 +115,6 @@ pub Reader is Iterator {
     }
 
     if @at >= @end { return none }
-    prove 1 << @width <= @width << 27 by { cases @width }
     @last += bits.read(@bytes, @at, @width) + 1
     @at += @width
     @last

@@ -76,6 +76,4 @@ proof fn gaps_spell_the_rest(bytes: [u8], start: Int, numbers: [u32], from: Int)
 pub proof fn all_the_numbers_take_a_bit_each(numbers: [u32]) {
   require numbers.size > 0, every i, number in numbers { number == i }
   claim size_of(numbers) == prefix_bits + numbers.size
-
-  prove every count in 0..=numbers.size { widest_gap(numbers, count) == 1 }
 }

@@ -123,9 +123,6 @@ pub fn Square.quarter(self, which: Int) -> Square {
 
   claim every outer: Square {
     if @is_within(outer) { result.is_within(outer) }
-  } by {
-    shifts_add_up(result.column, 1, @depth - outer.depth)
-    shifts_add_up(result.row, 1, @depth - outer.depth)
   }
 
   claim result.path() == 4 * @path() + which by { quarter_adds_a_step(@column, @row, which) }
@@ -189,7 +186,7 @@ pub spec fn Square.has_key(self, key: Int, depth: Int) -> Bool {
 pub fn Square.key(self, depth: Depth) -> Int {
   proved require @depth <= depth
   claim never panics
-  claim result == @first_key(depth) by { keys_are_in_range(self, depth) }
+  claim result == @first_key(depth)
 
   Int(spread_bits(@column) | (spread_bits(@row) << 1)) * @key_count(depth)
 }

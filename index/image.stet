@@ -89,10 +89,8 @@ fn encode(header: Header, strings: [Segment], leaves: [Leaf]) -> List<u8> {
   write_offsets(edit writer, places.offsets, leaves)
   write_lists(edit writer, leaves)
 
-  spec written = writer
   var bytes = writer.finish()
   seal(edit bytes)
-  prove written.leads_to(bytes)
   bytes
 }
 
@@ -107,7 +105,6 @@ fn write_strings(edit writer: bits.Writer, header: Header, places: Layout, strin
   }
 
   for number, string in strings {
-    invariant writer.follows(old writer)
     invariant writer.position() == layout.strings_start + number * places.string_width
     invariant every finished: List<u8> {
       if writer.leads_to(finished) { has_strings(finished, header, places, strings[..number]) }
@@ -170,7 +167,7 @@ fn write_lists(edit writer: bits.Writer, leaves: [Leaf]) {
 
   claim never panics
   claim writer.follows(old writer)
-  claim writer.position() == start + tree.list_bits_of(leaves) by { offsets_add_up(leaves) }
+  claim writer.position() == start + tree.list_bits_of(leaves)
   claim every finished: List<u8> {
     if writer.leads_to(finished) { has_lists(finished, start, leaves, leaves.size) }
   }

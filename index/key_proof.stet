@@ -34,7 +34,6 @@ proof fn next_quarter_follows(square: Square, outer: Square, steps: Int) {
   claim next_row >> (depth - outer.depth) == outer.row
   claim interleaved(next_column, next_row) == interleaved(column, row) + 1
 
-  prove column & row & 1 == 0 by bits
   next_quarter_is_one_more(column, row)
   shifts_add_up(square.column, steps, depth - outer.depth)
   shifts_add_up(square.row, steps, depth - outer.depth)
@@ -90,9 +89,6 @@ proof fn paths_differ(a: Square, b: Square) {
 pub proof fn paths_rise_to_the_northeast(a: Square, b: Square) {
   require a.column <= b.column, a.row <= b.row
   claim a.path() <= b.path()
-
-  prove interleaved(a.column, a.row) <= interleaved(b.column, a.row) by bits
-  prove interleaved(b.column, a.row) <= interleaved(b.column, b.row) by bits
 }
 
 pub proof fn keys_are_in_range(square: Square, depth: Depth) {
@@ -121,14 +117,6 @@ pub proof fn has_the_keys_within_it(square: Square, smallest: Square) {
     row: smallest.row >> steps,
     depth: square.depth,
   })
-}
-
-pub proof fn inner_keys_are_within(inner: Square, outer: Square, depth: Depth) {
-  require inner.is_within(outer), inner.depth <= depth
-  claim outer.first_key(depth) <= inner.first_key(depth),
-    inner.end_key(depth) <= outer.end_key(depth)
-
-  has_the_keys_within_it(outer, inner)
 }
 
 pub proof fn has_the_keys_that_it_covers(grid: Grid, square: Square, spot: Spot, depth: Depth) {

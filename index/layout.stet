@@ -82,9 +82,7 @@ pub fn Header.read(bytes: [u8]) -> Header? {
     bits.word_is_field(bytes, at)
   }
 
-  prove every at in 32..header_size { bits.field(bytes, 8 * at, 8) == bytes[at] } by {
-    bits.byte_is_field(bytes, at)
-  }
+  prove every at in 32..header_size { bits.field(bytes, 8 * at, 8) == bytes[at] }
 
   harbor = Grid {
     west: i32.wrap(bytes.load_le32(8)),

@@ -40,7 +40,6 @@ pub fn find_crossed(image: Image, segment: Segment) -> Segment? {
   proof crossed_strings_are_met(image, segment)
   for place in Walk(image, segment) {
     decreases key_limit(image) - _rest.searched_to
-    invariant _rest.image == image, _rest.segment == segment
     invariant every number in 0..image.header.string_count {
       if image.is_complete() and share_a_point(image.recorded(number), segment) {
         _rest.will_meet(number)
@@ -70,14 +69,11 @@ pub inline fn list_crossed(image: Image, segment: Segment) -> List<u32> {
   proof crossed_strings_are_met(image, segment)
   for place in Walk(image, segment) {
     decreases key_limit(image) - _rest.searched_to
-    invariant _rest.image == image, _rest.segment == segment
     invariant every number in 0..image.header.string_count {
       if image.is_complete() and share_a_point(image.recorded(number), segment) {
         numbers.has(u32(number)) or _rest.will_meet(number)
       }
     }
-
-    invariant are_crossed(image, segment, numbers)
 
     spec earlier = numbers
     for number in image.listed(place) {
@@ -135,7 +131,6 @@ inline fn Walk.new(image: Image, segment: Segment) -> Walk {
   proved require image.is_well_formed()
   claim result.image == image, result.segment == segment, result.searched_to == 0
 
-  proof keys_keep_rising(image, 0)
   starts = starting_squares(image, segment) else return Walk {
     image,
     segment,
@@ -144,7 +139,6 @@ inline fn Walk.new(image: Image, segment: Segment) -> Walk {
     square: whole_harbor,
   }
 
-  proof route_skips_between_starts(starts, image, segment, 0)
   Walk { image, segment, starts, starts_done: 0, square: starts[0] }
 }
 
@@ -234,8 +228,6 @@ fn starting_squares(image: Image, segment: Segment) -> [Square; 4]? {
     if passes_through(segment, spot) {
       segment.west() <= spot.x <= segment.east() and segment.south() <= spot.y <= segment.north()
     }
-  } by {
-    spots.stays_in_its_box(segment, spot)
   }
 
   harbor = image.header.grid
@@ -289,12 +281,10 @@ inline fn Cursor.advance(edit self, image: Image, key: Int) {
     invariant image.key_at(place) <= key < image.key_at(place + count)
 
     half = count >> 1
-    proof keys_keep_rising(image, place + half)
     place += half * Int(image.key(place + half) <= key)
     count -= half
   }
 
-  proof keys_keep_rising(image, place + 1)
   @place = place
   @end_key = if place + 1 < totals.square_count {
     image.key(place + 1)

@@ -47,9 +47,6 @@ proof fn route_skips_between_starts(
   spec to = if done < 4 { starts[done].first_key(depth) } else { key_limit(image) }
   claim route_avoids(image, segment, from, to)
   claim every start in starts { start.depth <= depth }
-
-  unfold are_starts(starts, image, segment)
-  cases done
 }
 
 proof fn route_avoids_untouched_square(image: Image, segment: Segment, square: Square) {
@@ -87,10 +84,7 @@ proof fn crossed_strings_are_met(image: Image, segment: Segment) {
   } by {
     string = image.recorded(number)
     spots.crossing_is_in_a_spot(string, segment)
-    prove image.header.grid.holds(string) by {
-      unfold image.strings_are_on_the_grid()
-      unfold image.recorded(number)
-    }
+    prove image.header.grid.holds(string)
 
     prove every spot: Spot {
       if passes_through(string, spot) and passes_through(segment, spot) {
@@ -101,7 +95,6 @@ proof fn crossed_strings_are_met(image: Image, segment: Segment) {
       grid.has_the_keys_that_it_covers(
         image.header.grid, whole_harbor, spot, image.header.totals.depth,
       )
-      prove is_on_route(image, segment, spot)
     }
   }
 }
@@ -115,10 +108,6 @@ proof fn met_here_or_later(image: Image, segment: Segment, from: Int, place: Int
       image.list_at(place).has(number)
         or meets_from(image, segment, number, image.key_at(place + 1))
     }
-  } by {
-    unfold image.is_complete()
-    unfold meets_from(image, segment, number, from)
-    unfold meets_from(image, segment, number, image.key_at(place + 1))
   }
 }
 
@@ -140,8 +129,6 @@ proof fn spans_two_columns(low: Int, high: Int, level: Int) {
   claim every offset in low..=high {
     offset >> level == low >> level or offset >> level == high >> level
   }
-
-  prove (high >> level) - (low >> level) <= 1 by { cases level }
 }
 
 // The corners are southwest, southeast, northwest and northeast.
@@ -164,6 +151,15 @@ proof fn corners_are_starts(image: Image, segment: Segment, corners: [Square; 4]
     are_starts(corners, image, segment)
   } else {
     are_starts([corners[0], corners[2], corners[1], corners[3]], image, segment)
+  }
+
+  // At one depth, the order of paths is the order of keys.
+  prove every a in corners {
+    every b in corners {
+      if a.path() <= b.path() {
+        a.first_key(depth) <= b.first_key(depth) and a.end_key(depth) <= b.end_key(depth)
+      }
+    }
   }
 
   prove every corner in corners { corners[0].path() <= corner.path() <= corners[3].path() } by {

@@ -57,6 +57,7 @@ pub fn find_clear(image: Image, proposed: Segment, step: Step, max_distance: u32
   var port_blocker = copy starboard_blocker
   direction = starboard_of(proposed)
   for count in 1..=Int(max_distance / step) {
+    // A blocker is always a recorded string, so a shift that crosses one really is blocked.
     invariant search.is_recorded(image, starboard_blocker), search.is_recorded(image, port_blocker)
     invariant every steps in 1 - count..count { not is_free(image, proposed, steps * step) }
 

@@ -52,14 +52,7 @@ proof fn sides_are_no_longer_than_length(across: Delta, up: Delta) {
   spec length = (dx * dx + dy * dy).sqrt()
   claim (dy / length).abs() <= 2.0, (-dx / length).abs() <= 2.0
 
-  converts_closely(across)
-  converts_closely(up)
   parts_of_a_unit(dx, dy)
-}
-
-proof fn converts_closely(n: Delta) {
-  claim F64(n).abs() <= 5e9
-  claim if n != 0 { F64(n).abs() >= 1.0 }
 }
 
 proof fn parts_of_a_unit(dx: F64, dy: F64) {
@@ -69,8 +62,4 @@ proof fn parts_of_a_unit(dx: F64, dy: F64) {
   spec x = dy / length
   spec y = -dx / length
   claim x.abs() <= 2.0, y.abs() <= 2.0
-
-  prove dx * dx + dy * dy >= 0.9
-  prove length >= 0.9
-  prove (x * x + y * y - 1.0).abs() <= 0.001
 }

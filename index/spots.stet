@@ -37,21 +37,6 @@ pub proof fn passes_through_its_start(segment: Segment) {
 pub proof fn stays_in_its_box(segment: Segment, spot: Spot) {
   require passes_through(segment, spot)
   claim segment.west() <= spot.x <= segment.east(), segment.south() <= spot.y <= segment.north()
-
-  prove every at: Fraction {
-    if is_in_spot(segment, at, spot) {
-      segment.west() <= spot.x <= segment.east() and segment.south() <= spot.y <= segment.north()
-    }
-  } by {
-    rounded_mix_is_between(segment.start.x, segment.end.x, at, spot.x)
-    rounded_mix_is_between(segment.start.y, segment.end.y, at, spot.y)
-  }
-}
-
-proof fn rounded_mix_is_between(start: Int, end: Int, at: Fraction, rounded: Int) {
-  require at.whole > 0, 0 <= at.along <= at.whole
-  require rounded * at.whole <= mix(start, end, at.along, at.whole) < (rounded + 1) * at.whole
-  claim min(start, end) <= rounded <= max(start, end)
 }
 
 pub spec fn share_a_spot(a: Segment, b: Segment) -> Bool {

@@ -28,7 +28,6 @@ proof fn covered_spot_is_reached(grid: Grid, square: Square, segment: Segment, s
   claim reaches_square(segment, west, south, side)
 
   prove west <= spot.x < west + side, south <= spot.y < south + side
-  spots.stays_in_its_box(segment, spot)
   prove every at: Fraction {
     if spots.is_in_spot(segment, at, spot) { reaches_square(segment, west, south, side) }
   } by {
@@ -36,11 +35,9 @@ proof fn covered_spot_is_reached(grid: Grid, square: Square, segment: Segment, s
     y = mix(segment.start.y, segment.end.y, at.along, at.whole)
     to_center_x = (2 * west + side) * at.whole - 2 * x
     to_center_y = (2 * south + side) * at.whole - 2 * y
-    is_near_center(west, side, spot.x, x, at.whole)
-    is_near_center(south, side, spot.y, y, at.whole)
+    off_center = off_center_of(segment, west, south, side)
 
     // The cross product is the same from any point of the segment, such as this one.
-    off_center = off_center_of(segment, west, south, side)
     prove off_center * at.whole == segment.dx() * to_center_y - segment.dy() * to_center_x
     cross_product_is_small(
       off_center,
@@ -52,11 +49,6 @@ proof fn covered_spot_is_reached(grid: Grid, square: Square, segment: Segment, s
       at.whole,
     )
   }
-}
-
-proof fn is_near_center(low: Int, side: Int, rounded: Int, scaled: Int, whole: Int) {
-  require whole > 0, low <= rounded < low + side, rounded * whole <= scaled < (rounded + 1) * whole
-  claim ((2 * low + side) * whole - 2 * scaled).abs() <= side * whole
 }
 
 proof fn cross_product_is_small(
@@ -76,5 +68,4 @@ proof fn cross_product_is_small(
 
   prove (dx * y).abs() <= dx.abs() * (side * whole)
   prove (dy * x).abs() <= dy.abs() * (side * whole)
-  prove cross.abs() * whole <= ((dx.abs() + dy.abs()) * side) * whole
 }

@@ -21,10 +21,6 @@ spec fn work_left(waiting: [Leaf]) -> Int { waiting.sum(leaf => work_on(leaf.squ
 proof fn quarters_are_less_work(quarters: [Leaf], square: Square) {
   require are_quarters(quarters, square)
   claim work_left(quarters) < work_on(square)
-
-  prove every quarter in quarters { 8 * work_on(quarter.square) == work_on(square) } by {
-    cases square.depth
-  }
 }
 
 spec fn are_quarters(quarters: [Leaf], square: Square) -> Bool {
@@ -37,12 +33,8 @@ proof fn quarters_share_out_keys(quarters: [Leaf], square: Square, key: Int, dep
   require are_quarters(quarters, square), square.depth < depth <= depth_limit
   claim owners(quarters, key, depth) == Int(square.has_key(key, depth))
 
-  prove quarters == [quarters[0], quarters[1], quarters[2], quarters[3]]
   prove quarters[0].square.first_key(depth) == square.first_key(depth)
   prove quarters[3].square.end_key(depth) == square.end_key(depth)
-  prove every which in 0..3 {
-    quarters[which].square.end_key(depth) == quarters[which + 1].square.first_key(depth)
-  }
 }
 
 proof fn quarter_is_covered(grid: Grid, square: Square, quarter: Square, spot: Spot) {
@@ -97,10 +89,6 @@ proof fn two_owners(leaves: [Leaf], i: Int, j: Int, key: Int, depth: Int) {
   claim if leaves[i].square.has_key(key, depth) and leaves[j].square.has_key(key, depth) {
     owners(leaves, key, depth) >= 2
   }
-
-  prove owners(leaves, key, depth)
-    == owners(leaves[..j], key, depth) + owners(leaves[j..], key, depth)
-  prove leaves[..j][i] == leaves[i], leaves[j..][0] == leaves[j]
 }
 
 // Each string is listed where it starts, and takes at least a bit there.
