@@ -15,7 +15,7 @@ pub spec fn is_recorded(image: Image, string: Segment) -> Bool {
 }
 
 // Whether the segment crosses no recorded string.
-pub spec fn is_clear(image: Image, segment: Segment) -> Bool {
+pub spec fn crosses_nothing(image: Image, segment: Segment) -> Bool {
   every number in 0..image.header.string_count {
     not share_a_point(image.recorded(number), segment)
   }
@@ -35,7 +35,7 @@ pub fn find_crossed(image: Image, segment: Segment) -> Segment? {
     is_recorded(image, string) and share_a_point(string, segment)
   }
 
-  claim if result is none and image.is_complete() { is_clear(image, segment) }
+  claim if result is none and image.is_complete() { crosses_nothing(image, segment) }
 
   proof crossed_strings_are_met(image, segment)
   for place in Walk(image, segment) {

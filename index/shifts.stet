@@ -32,7 +32,7 @@ pub spec fn is_tried_before(a: Int, b: Int) -> Bool {
 spec fn is_free(image: Image, proposed: Segment, distance: Int) -> Bool {
   opaque
 
-  shifted(proposed, distance) is some(string) and search.is_clear(image, string)
+  shifted(proposed, distance) is some(string) and search.crosses_nothing(image, string)
 }
 
 pub fn find_clear(image: Image, proposed: Segment, step: Step, max_distance: u32) -> Shift? {
@@ -44,7 +44,10 @@ pub fn find_clear(image: Image, proposed: Segment, step: Step, max_distance: u32
     shift.distance % step == 0 and shift.distance.abs() <= max_distance
   }
 
-  claim if result is some(shift) and image.is_complete() { search.is_clear(image, shift.string) }
+  claim if result is some(shift) and image.is_complete() {
+    search.crosses_nothing(image, shift.string)
+  }
+
   claim every steps in -most..=most {
     if is_free(image, proposed, steps * step) {
       result is some(shift) and not is_tried_before(steps * step, shift.distance)
@@ -93,8 +96,8 @@ pub fn find_clear(image: Image, proposed: Segment, step: Step, max_distance: u32
 fn is_clear(image: Image, string: Segment, edit blocker: Segment) -> Bool {
   proved require image.is_well_formed(), search.is_recorded(image, blocker)
   claim search.is_recorded(image, blocker)
-  claim if search.is_clear(image, string) { result }
-  claim if result and image.is_complete() { search.is_clear(image, string) }
+  claim if search.crosses_nothing(image, string) { result }
+  claim if result and image.is_complete() { search.crosses_nothing(image, string) }
 
   if blocker.crosses(string) { return false }
   blocker = search.find_crossed(image, string) else return true
@@ -132,6 +135,13 @@ fn part_of(distance: u32, fraction: F64) -> Offset {
 // Both ends move alike, so rounding can't turn the string or change its length. Returns none if an
 // end would be out of range.
 fn moved(string: Segment, dx: Offset, dy: Offset) -> Segment? {
+  claim if result is some(shift) {
+    shift.start.x == string.start.x + dx and shift.start.y == string.start.y + dy
+  } else {
+    min(string.west() + dx, string.south() + dy) < -(1 << 31)
+      or max(string.east() + dx, string.north() + dy) >= 1 << 31
+  }
+
   Segment(
     try i32.of(string.start.x + dx),
     try i32.of(string.start.y + dy),
