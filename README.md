@@ -53,13 +53,26 @@ These are from bench/main.stet, on one core of an x86-64 server. Its strings are
 The budget covers the index. Building needs several times as much memory, and `crossings` allocates a list of what it finds. If most strings span the whole harbor or meet at one point, a query can be slower than testing every string.
 
 ## What's proved
-- `crosses` is true exactly when two segments share a point, even one between whole numbers, for all coordinates. It can't overflow.
-- `crossings` reports no number twice, and each string that it reports, as the chart reads it back, shares a point with the proposed one.
-- A suggested shift is parallel to the proposed string and just as long, and the `distance` that it reports is within `max_distance`.
+These hold for all strings, coordinates and budgets, short of running out of memory. The claims are in harborlines.stet, and proved.stet follows them from `build`, through `load`, to an answer.
+
+- **Crossing is exact.** `crosses` is true exactly when two segments share a point, even one between whole numbers.
+- **No crossing is missed or made up.** On a chart that `build` made, or one loaded from its bytes, `crossings` reports just the strings given to `build` that share a point with the proposed one, once each and in rising order. `is_clear` is true exactly when there are none.
+- **A suggested shift crosses none of those strings,** is parallel to the proposed one and just as long, and reports a multiple of `step` that's within `max_distance`. It's the first clear one of the shifts that are to be tried, and the answer is none only if each is blocked or out of range.
+- **The index keeps to its budget and to 512 MiB,** and every string reads back as it was given. `build` succeeds whenever those allow 17 bytes a string and 52 more.
+- **A chart that arrives whole is accepted,** and is the same chart. One that's cut short, has bytes added to its end or has any one byte changed is refused.
+- **Nothing can crash it.** `build`, `load` and the three queries always end, and neither they nor `string` can panic, even on forged bytes.
 - `is_clear` and `find_clear_shift` use no heap.
 
+### Where the proofs stop
+- **A forged index can hide a string.** `load` doesn't check that each string is listed in the right squares. On bytes that `build` didn't make, a reported string is still one that the chart has, and really crosses. But one may be missed, and so a shift may not be clear.
+- **Wider damage is left to the CRC-32,** which lets about one random change in four billion through. It isn't proved to be refused.
+- **Which way and how far a shift moves** is worked out in floats, and the claims about the search share that arithmetic. So it's only tested.
+- Nothing is proved about time, or about the memory that `build` and `crossings` use.
+
 ## What's only tested
-- **That no crossing is missed, and so that a suggested shift is clear.** These are compared with a plain version that tests every string, on generated harbors with tight and roomy budgets, on the edges of squares, and at the ends of the coordinates' range.
-- That the nearest clear shift is found, and that the string moves by the distance that's reported.
-- That the index keeps to its budget, and that every string reads back as it was given.
-- That `load` refuses an index that's cut short or has a bit flipped, and that one it accepts can't crash a query. Indexes and sums that aren't proved safe are checked at run time.
+- That a shift is at right angles to the string, on the side and by the distance that it reports. Short shifts are compared with a version that uses no floats, and long ones with trigonometry.
+- That `build` succeeds on a smaller budget if a single square fits, and that `TooLarge` gives the least that would do.
+- That the bytes follow the format in index/layout.stet, and that `Damaged` names the right cause.
+- That crowded squares are split, fullest first. This affects only size and speed.
+
+The tests also compare each query with a plain version that tests every string, and test/largest.stet builds, loads and queries an index of 512 MiB.
