@@ -4,7 +4,7 @@ Tells a small chart plotter which strings of lobster traps a new string would cr
 It packs the shared strings and a linear quadtree of them into one run of bytes, within a size that you choose. The quadtree has no pointers. It's a sorted list of squares, split where strings crowd, and each square has a gap-coded list of string numbers. Queries read those bytes in place.
 
 ## Using it
-Add it to your program with `stet add PATH/TO/THIS/FOLDER harbor/harborlines`.
+Add it to your program with `stet add PATH/TO/THIS/FOLDER harbor/harborlines`. Your first `stet prove` then takes about half a minute longer, since it checks the conditions that the package's functions put on each other.
 
 ```stet
 import harbor/harborlines { Segment }
