@@ -1,6 +1,9 @@
 // What a chart costs when long strings share their squares with many short ones.
 import harborlines { Segment, build }
+import random
 import sim
+import ./plain
+import ./samples { all_waters, draw_channel }
 
 const no_limit = 1 << 40
 const channel = Segment(0, 0, 1_000_000, 0)
@@ -19,4 +22,20 @@ test "checking a string down a busy channel takes little memory" {
   chart = build(busy_channel(1000), no_limit)
   expect chart.crossings(channel).size == 1000
   expect sim.bytes_allocated(() => { _ = chart.crossings(channel) }) <= 64_000
+}
+
+test "crossings needs memory for what it reports, however many squares that's in" (seed: Int) {
+  var rng = random.new(seed)
+  waters = all_waters[rng.below(all_waters.size)]
+  for strings in [draw_channel(400, edit rng), waters.draw_many(400, edit rng)] {
+    chart = build(strings, no_limit)
+    for proposed in strings[..4] {
+      expected = plain.crossings(strings, proposed)
+      expect chart.crossings(proposed) == expected
+
+      // This counts the blocks that a growing list has given back, which double the total.
+      allocated = sim.bytes_allocated(() => { _ = chart.crossings(proposed) })
+      expect allocated <= 48 * expected.size + 1024
+    }
+  }
 }

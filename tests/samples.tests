@@ -46,3 +46,24 @@ pub fn Waters.draw_many(self, count: Size, edit rng: random.Rng) -> List<Segment
 fn Waters.near(self, coordinate: Int, edit rng: random.Rng) -> i32 {
   i32(rng.between(max(coordinate - @longest, @low), min(coordinate + @longest, @high)))
 }
+
+// Strings of two very different lengths, in no order. The long ones run between two patches of
+// water, and the short ones lie in knots along them, so the long ones pass through many squares.
+pub fn draw_channel(count: Size, edit rng: random.Rng) -> List<Segment> {
+  length = 1 << rng.between(8, 30)
+  width = length >> rng.below(31)
+  rise = rng.below(2)
+  long_count = rng.between(count / 8, count - count / 8)
+  var strings = List.filled_by(long_count, _ => {
+    Segment(0, i32(rng.below(width + 1)), i32(length), i32(rise * length - rng.below(width + 1)))
+  })
+
+  while strings.size < count {
+    x = rng.below(length)
+    knot = Segment(i32(x), i32(rise * x), i32(x + rng.below(3)), i32(rise * x))
+    strings.grow_by(min(rng.between(1, 80), count - strings.size), knot)
+  }
+
+  rng.shuffle(edit strings)
+  strings
+}
