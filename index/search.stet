@@ -5,6 +5,7 @@
 
 part search_proof
 
+import sorted
 import ./geometry { Segment, share_a_point }
 import ./grid { Square, depth_limit, whole_harbor }
 import ./image { Image }
@@ -55,7 +56,10 @@ pub fn find_crossed(image: Image, segment: Segment) -> Segment? {
   none
 }
 
-// The numbers of the strings that the segment crosses, each once for every square that they share.
+// A list of up to this many numbers is too short for its repeats to matter.
+const few = 32
+
+// The numbers of the strings that the segment crosses, in no order and perhaps with some repeats.
 pub inline fn list_crossed(image: Image, segment: Segment) -> List<u32> {
   proved require image.is_well_formed()
   claim are_crossed(image, segment, result)
@@ -65,7 +69,7 @@ pub inline fn list_crossed(image: Image, segment: Segment) -> List<u32> {
     }
   }
 
-  var numbers = List<u32>()
+  var numbers = List<u32>(), distinct_count: Size = 0
   proof crossed_strings_are_met(image, segment)
   for place in Walk(image, segment) {
     decreases key_limit(image) - _rest.searched_to
@@ -87,9 +91,24 @@ pub inline fn list_crossed(image: Image, segment: Segment) -> List<u32> {
 
       if image.string(number).crosses(segment) { numbers.push(u32(number)) }
     }
+
+    // A long string is found again in each square, so repeats could far outgrow the answer.
+    if numbers.size > 2 * distinct_count + few {
+      drop_repeats(edit numbers)
+      distinct_count = numbers.size
+    }
   }
 
   numbers
+}
+
+// This works in place, so it takes no more memory however often it's called.
+fn drop_repeats(edit numbers: List<u32>) {
+  claim every number in numbers { (old numbers).has(number) }
+  claim every number in old numbers { numbers.has(number) }
+
+  sorted.sort_unstable(edit numbers, (a, b) => a < b)
+  numbers.dedup()
 }
 
 // Gives the place in the sorted list of each square that a segment passes through.

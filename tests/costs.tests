@@ -35,7 +35,7 @@ test "crossings needs memory for what it reports, however many squares that's in
 
       // This counts the blocks that a growing list has given back, which double the total.
       allocated = sim.bytes_allocated(() => { _ = chart.crossings(proposed) })
-      expect allocated <= 48 * expected.size + 1024
+      expect allocated <= 64 * expected.size + 1024
     }
   }
 }
