@@ -39,3 +39,9 @@ test "crossings needs memory for what it reports, however many squares that's in
     }
   }
 }
+
+test "twice the strings in a busy channel make about twice the index, and not four times" {
+  smaller = build(busy_channel(2000), no_limit).bytes().size
+  larger = build(busy_channel(4000), no_limit).bytes().size
+  expect larger < smaller * 5 / 2
+}
