@@ -32,6 +32,9 @@ pub fn build(strings: [Segment], max_bytes: Size) -> Chart fails TooLarge {
   claim if succeeds { result.bytes().size <= min(max_bytes, 512 * 1024 * 1024) }
   claim if succeeds { result.strings() == strings and result.is_complete() }
 
+  // However the strings lie, and however much room there is, the lists grow in step with them.
+  claim if succeeds { result.listing_count() <= 16 * strings.size }
+
   // There's always room in 17 bytes a string and 52 more.
   claim if 52 + 17 * strings.size <= min(max_bytes, 512 * 1024 * 1024) { succeeds }
 
@@ -76,6 +79,9 @@ pub spec fn Chart.strings(self) -> [Segment] {
 // Whether each string is listed in every square that it passes through. That's true of any chart
 // that `build` made, but `load` doesn't check it, so it may be false of a forged one.
 pub spec fn Chart.is_complete(self) -> Bool { @image.is_complete() }
+
+// The total length of the squares' lists. A string counts once for each square that lists it.
+pub spec fn Chart.listing_count(self) -> Int { @image.listing_count() }
 
 pub fn Chart.string(self, number: Int) -> Segment? {
   claim never panics

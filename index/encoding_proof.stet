@@ -80,6 +80,7 @@ proof fn written_image_is_right(image: Image, strings: [Segment], grown: Tree) {
   require has_tables(image.bytes, image.header, image.layout, strings, grown.leaves)
   claim every number, string in strings { image.recorded(number) == string }
   claim image.is_well_formed(), image.is_complete()
+  claim image.listing_count() == tree.listings_of(grown.leaves)
 
   depth = grown.totals.depth
   offsets_add_up(grown.leaves)

@@ -42,6 +42,9 @@ pub fn build(strings: [Segment], max_bytes: Size, cap: Cap = layout.max_size) ->
   }
 
   claim if succeeds { result.is_well_formed() and result.is_complete() }
+  claim if succeeds {
+    result.listing_count() <= tree.listings_per_string * strings.size
+  }
 
   allowed = min(max_bytes, cap)
   harbor = Grid.around(strings)

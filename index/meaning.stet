@@ -51,6 +51,13 @@ pub spec fn Image.list_at(self, place: Int) -> [Int] {
   gaps.list_at(@bytes, @list_start_at(place), @list_start_at(place + 1))
 }
 
+// The total length of the squares' lists.
+pub spec fn Image.listing_count(self) -> Int {
+  opaque
+
+  range_list(0, @header.totals.square_count).sum(place => @list_at(place).size)
+}
+
 // All that a query relies on to stay in bounds.
 pub spec fn Image.is_well_formed(self) -> Bool {
   @strings_are_on_the_grid() and @keys_rise_from_zero() and @lists_are_in_order()

@@ -14,6 +14,9 @@ import ./spots { Spot, passes_through }
 // index larger and queries no faster.
 const crowd_limit = 32
 
+// The most squares that a string is listed in, on average.
+pub const listings_per_string = 16
+
 // A square that isn't split, and the rising numbers of the strings that touch it.
 pub type Leaf { pub readonly square: Square, pub readonly numbers: List<u32> }
   claim gaps.is_rising(@numbers)
@@ -87,6 +90,7 @@ pub fn grow(strings: [Segment], grid: Grid, fits: fn(Totals) -> Bool) -> Tree {
   claim never panics
   claim terminates
   claim result.is_right_for(strings, grid)
+  claim listings_of(result.leaves) <= listings_per_string * strings.size
   claim fits(result.totals), result.totals.fit_a_header()
 
   root = Leaf { square: whole_harbor, numbers: List.filled_by(strings.size, i => u32(i)) }

@@ -9,6 +9,8 @@ spec fn owners(leaves: [Leaf], key: Int, depth: Int) -> Int {
 
 pub spec fn list_bits_of(leaves: [Leaf]) -> Int { leaves.sum(leaf => gaps.size_of(leaf.numbers)) }
 
+pub spec fn listings_of(leaves: [Leaf]) -> Int { leaves.sum(leaf => leaf.numbers.size) }
+
 // A square counts for more than its four quarters do together.
 spec fn work_on(square: Square) -> Int {
   claim result > 0
