@@ -50,7 +50,7 @@ These are from bench/main.stet, on one core of an x86-64 server. Its strings are
 | 20,000 | 180 KiB | 184,314 | 3 ms | 3.6 µs | 5.5 µs | 45 µs |
 | 1,000,000 | 16 MiB | 13,077,345 | 0.7 s | 1 to 3 µs | 2 to 3 µs | 2.2 ms |
 
-The budget covers the index. Building needs several times as much memory, and `crossings` needs up to 64 bytes for each string that it reports, and 1 KiB more. If most strings span the whole harbor or meet at one point, a query can be slower than testing every string.
+The budget covers the index. Building needs several times as much memory, and `crossings` needs up to 48 bytes for each string that it reports, and 1 KiB more. If most strings span the whole harbor or meet at one point, a query can be slower than testing every string.
 
 ## What's proved
 These hold for all strings, coordinates and budgets, short of running out of memory. The claims are in harborlines.stet, and proved.stet follows them from `build`, through `load`, to an answer.

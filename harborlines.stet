@@ -103,6 +103,8 @@ pub fn Chart.crossings(self, proposed: Segment) -> List<u32> {
     if @is_complete() and share_a_point(string, proposed) { result.has(u32(number)) }
   }
 
+  // The search's own sort has no proof of its order. This one has, and takes no memory for a list
+  // that's in order already.
   var numbers = search.list_crossed(@image, proposed)
   numbers.sort()
   numbers.dedup()

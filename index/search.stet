@@ -59,7 +59,7 @@ pub fn find_crossed(image: Image, segment: Segment) -> Segment? {
 // A list of up to this many numbers is too short for its repeats to matter.
 const few = 32
 
-// The numbers of the strings that the segment crosses, in no order and perhaps with some repeats.
+// The numbers of the strings that the segment crosses.
 pub inline fn list_crossed(image: Image, segment: Segment) -> List<u32> {
   proved require image.is_well_formed()
   claim are_crossed(image, segment, result)
@@ -99,10 +99,11 @@ pub inline fn list_crossed(image: Image, segment: Segment) -> List<u32> {
     }
   }
 
+  drop_repeats(edit numbers)
   numbers
 }
 
-// This works in place, so it takes no more memory however often it's called.
+// This sorts in place, where `sort` would take up to 9 times the list's memory.
 fn drop_repeats(edit numbers: List<u32>) {
   claim every number in numbers { (old numbers).has(number) }
   claim every number in old numbers { numbers.has(number) }

@@ -21,10 +21,17 @@ fn busy_channel(count: Size) -> List<Segment> {
 test "checking a string down a busy channel takes little memory" {
   chart = build(busy_channel(1000), no_limit)
   expect chart.crossings(channel).size == 1000
-  expect sim.bytes_allocated(() => { _ = chart.crossings(channel) }) <= 64_000
+  expect sim.bytes_allocated(() => { _ = chart.crossings(channel) }) <= 48_000
 }
 
 test "crossings needs memory for what it reports, however many squares that's in" (seed: Int) {
+  expect_memory_to_follow_answers(seed)
+}
+
+// This harbor has a search that ends with each of 29 strings found three times over.
+test "putting an answer in order takes no more memory" { expect_memory_to_follow_answers(-18) }
+
+fn expect_memory_to_follow_answers(seed: Int) {
   var rng = random.new(seed)
   waters = all_waters[rng.below(all_waters.size)]
   for strings in [draw_channel(400, edit rng), waters.draw_many(400, edit rng)] {
@@ -35,7 +42,7 @@ test "crossings needs memory for what it reports, however many squares that's in
 
       // This counts the blocks that a growing list has given back, which double the total.
       allocated = sim.bytes_allocated(() => { _ = chart.crossings(proposed) })
-      expect allocated <= 64 * expected.size + 1024
+      expect allocated <= 48 * expected.size + 1024
     }
   }
 }
