@@ -20,5 +20,6 @@
 - A shift that would put an end outside the 32-bit range is skipped.
 - A shift may pass over recorded strings to reach clear bottom, and a gap that's narrower than `step` may be stepped over.
 - Clear means not touching. No margin is kept, so a suggestion can lie very near another string.
+- A crowded square stays whole if the strings that crowd it are much longer than it is, or if its part of the harbor would list strings in more than 16 squares each, on average. So a roomy budget may go unused.
 - Identical strings are all kept, each under its own number.
 - An index is at most 512 MiB, whatever `max_bytes` is, since its header counts bits in 32-bit fields.

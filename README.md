@@ -50,7 +50,9 @@ These are from bench/main.stet, on one core of an x86-64 server. Its strings are
 | 20,000 | 180 KiB | 184,314 | 3 ms | 3.6 µs | 5.5 µs | 45 µs |
 | 1,000,000 | 16 MiB | 13,077,345 | 0.7 s | 1 to 3 µs | 2 to 3 µs | 2.2 ms |
 
-The budget covers the index. Building needs several times as much memory, and `crossings` needs up to 48 bytes for each string that it reports, and 1 KiB more. If most strings span the whole harbor or meet at one point, a query can be slower than testing every string.
+The budget covers the index. Building took about 100 bytes of memory a string in most trials, and 650 where dozens of traps share each spot. `crossings` needs up to 48 bytes for each string that it reports, and 1 KiB more.
+
+If many long strings share a channel or meet at one point, a query there can be slower than testing every string. It was 30 times slower in the worst trial.
 
 ## What's proved
 These hold for all strings, coordinates and budgets, short of running out of memory. The claims are in harborlines.stet, and proved.stet follows them from `build`, through `load`, to an answer.
@@ -59,6 +61,7 @@ These hold for all strings, coordinates and budgets, short of running out of mem
 - **No crossing is missed or made up.** On a chart that `build` made, or one loaded from its bytes, `crossings` reports just the strings given to `build` that share a point with the proposed one, once each and in rising order. `is_clear` is true exactly when there are none.
 - **A suggested shift crosses none of those strings,** is parallel to the proposed one and just as long, and reports a multiple of `step` that's within `max_distance`. It's the first clear one of the shifts that are to be tried, and the answer is none only if each is blocked or out of range.
 - **The index keeps to its budget and to 512 MiB,** and every string reads back as it was given. `build` succeeds whenever those allow 17 bytes a string and 52 more.
+- **The squares' lists hold at most 16 numbers a string between them,** however the strings lie and however large the budget is.
 - **A chart that arrives whole is accepted,** and is the same chart. One that's cut short, has bytes added to its end or has any one byte changed is refused.
 - **Nothing can crash it.** `build`, `load` and the three queries always end, and neither they nor `string` can panic, even on forged bytes.
 - `is_clear` and `find_clear_shift` use no heap.
@@ -74,5 +77,6 @@ These hold for all strings, coordinates and budgets, short of running out of mem
 - That `build` succeeds on a smaller budget if a single square fits, and that `TooLarge` gives the least that would do.
 - That the bytes follow the format in index/layout.stet, and that `Damaged` names the right cause.
 - That crowded squares are split, fullest first. This affects only size and speed.
+- That the memory which `crossings` uses is in step with its answer.
 
 The tests also compare each query with a plain version that tests every string, and test/largest.stet builds, loads and queries an index of 512 MiB.

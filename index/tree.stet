@@ -14,12 +14,17 @@ import ./spots { Spot, passes_through }
 // index larger and queries no faster.
 const crowd_limit = 32
 
-// The most squares that a string is listed in, on average.
+// The most squares that a string is listed in, on average. Each split that short strings call for
+// copies the long ones too, so without this the lists could grow as the square of the strings.
 pub const listings_per_string = 16
 
 // A square that isn't split, and the rising numbers of the strings that touch it.
-pub type Leaf { pub readonly square: Square, pub readonly numbers: List<u32> }
-  claim gaps.is_rising(@numbers)
+pub type Leaf {
+  pub readonly square: Square,
+  pub readonly numbers: List<u32>,
+  allowance: Size,  // The most numbers that its parts may list between them, if it's split.
+}
+  claim gaps.is_rising(@numbers), @numbers.size <= @allowance
 
 // Whether the leaf lists every string that passes through its square, and only ones that exist.
 pub spec fn Leaf.lists_its_strings(self, strings: [Segment], grid: Grid) -> Bool {
@@ -93,7 +98,12 @@ pub fn grow(strings: [Segment], grid: Grid, fits: fn(Totals) -> Bool) -> Tree {
   claim listings_of(result.leaves) <= listings_per_string * strings.size
   claim fits(result.totals), result.totals.fit_a_header()
 
-  root = Leaf { square: whole_harbor, numbers: List.filled_by(strings.size, i => u32(i)) }
+  root = Leaf {
+    square: whole_harbor,
+    numbers: List.filled_by(strings.size, i => u32(i)),
+    allowance: listings_per_string * strings.size,
+  }
+
   proof if strings.size > 0 { gaps.all_the_numbers_take_a_bit_each(root.numbers) }
   var totals = Totals.of_one_square(strings.size)
   var waiting = Heap.of([root], is_fuller), leaves = List<Leaf>()
@@ -102,6 +112,8 @@ pub fn grow(strings: [Segment], grid: Grid, fits: fn(Totals) -> Bool) -> Tree {
     invariant fits(totals), totals.fit_a_header()
     invariant totals.square_count == waiting.size + leaves.size, totals.depth <= grid.level
     invariant totals.list_bits == list_bits_of(waiting.items()) + list_bits_of(leaves)
+    invariant allowance_of(waiting.items()) + allowance_of(leaves)
+      <= listings_per_string * strings.size
     invariant every each in waiting.items() {
       each.square.depth <= totals.depth and each.lists_its_strings(strings, grid)
     }
@@ -116,8 +128,7 @@ pub fn grow(strings: [Segment], grid: Grid, fits: fn(Totals) -> Bool) -> Tree {
       }
     }
 
-    if is_crowded(leaf, strings, grid) {
-      quarters = split(leaf, strings, grid)
+    if is_crowded(leaf, strings, grid) and split(leaf, strings, grid) is some(quarters) {
       grown = totals.after_split(leaf, quarters)
       if fits(grown) {
         totals = grown
@@ -147,6 +158,7 @@ pub fn grow(strings: [Segment], grid: Grid, fits: fn(Totals) -> Bool) -> Tree {
 
   // The order of keys is the same at any depth, and every square has a key at this one.
   leaves.sort_by_int(leaf => leaf.square.key(depth_limit))
+  proof lists_keep_their_allowance(leaves)
   proof sorted_leaves_tile(leaves, totals.depth)
   proof every_string_takes_a_bit(leaves, strings, grid, totals.depth)
   Tree { leaves, totals }
@@ -166,14 +178,39 @@ fn is_crowded(leaf: Leaf, strings: [Segment], grid: Grid) -> Bool {
   leaf.numbers.count(number => strings[number].extent() <= longest) > crowd_limit
 }
 
-fn split(leaf: Leaf, strings: [Segment], grid: Grid) -> List<Leaf> {
+// Returns none if the quarters would list more than the leaf's allowance. Otherwise they share it
+// by their sizes, so that a busy part of the harbor uses up only its own share.
+fn split(leaf: Leaf, strings: [Segment], grid: Grid) -> List<Leaf>? {
   proved require leaf.lists_its_strings(strings, grid), leaf.square.depth < grid.deepest()
   claim never panics
-  claim every quarter in result { quarter.numbers.size <= leaf.numbers.size }
-  claim are_quarters(result, leaf.square)
-  claim every quarter in result { quarter.lists_its_strings(strings, grid) }
+  claim if result is some(quarters) {
+    are_quarters(quarters, leaf.square) and allowance_of(quarters) <= leaf.allowance
+  }
 
-  List.filled_by(4, which => leaf.quarter(which, strings, grid))
+  claim if result is some(quarters) {
+    every quarter in quarters {
+      quarter.numbers.size <= leaf.numbers.size and quarter.lists_its_strings(strings, grid)
+    }
+  }
+
+  var quarters = List.filled_by(4, which => leaf.quarter(which, strings, grid))
+  listings = quarters.sum(quarter => quarter.numbers.size)
+  if listings > leaf.allowance { return none }
+  for which in 0..4 {
+    quarters[which].allowance = share_of(leaf.allowance, quarters[which].numbers.size, listings)
+  }
+
+  proof shares_add_up(quarters, leaf.allowance)
+  quarters
+}
+
+// As much of the allowance as `size` is of `total`, rounded down.
+fn share_of(allowance: Size, size: Size, total: Size) -> Size {
+  proved require size <= total <= allowance
+  claim never panics
+  claim size <= result, is_within_share(result, allowance, size, total)
+
+  if size == 0 { 0 } else { allowance.mul_div(size, total, :floor) else never }
 }
 
 fn Leaf.quarter(self, which: Int, strings: [Segment], grid: Grid) -> Leaf {
@@ -189,7 +226,8 @@ fn Leaf.quarter(self, which: Int, strings: [Segment], grid: Grid) -> Leaf {
     quarter_is_covered(grid, @square, square, spot)
   }
 
-  Leaf { square, numbers: @numbers.filter(number => grid.touches(square, strings[number])) }
+  numbers = @numbers.filter(number => grid.touches(square, strings[number]))
+  Leaf { square, allowance: numbers.size, numbers }
 }
 
 fn Totals.after_split(self, leaf: Leaf, quarters: [Leaf]) -> Totals {

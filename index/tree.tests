@@ -49,3 +49,15 @@ test "strings that no split could part don't make a large tree" {
     grown(List.filled(500, Segment(7, 7, 7, 7)) + [Segment(lowest, lowest, highest, lowest)])
   expect on_one_spot.totals.depth == 28 and on_one_spot.leaves.size < 400
 }
+
+test "a busy channel doesn't stop the rest of the harbor from being split" {
+  var rng = random.new(1)
+  channel = List.filled(1000, Segment(0, 0, 1_000_000, 0))
+    + List.filled_by(4000, i => Segment(i32(250 * i), 1, i32(250 * i), 1))
+  bay = Waters { low: 600_000, high: 1_000_000, longest: 9_000 }.draw_many(900, edit rng)
+  tree = grown(channel + bay)
+  expect tree.leaves.sum(leaf => leaf.numbers.size) <= 16 * (channel.size + bay.size)
+  for leaf in tree.leaves {
+    expect leaf.numbers.count(number => number >= channel.size) <= crowd_limit
+  }
+}

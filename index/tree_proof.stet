@@ -11,6 +11,36 @@ pub spec fn list_bits_of(leaves: [Leaf]) -> Int { leaves.sum(leaf => gaps.size_o
 
 pub spec fn listings_of(leaves: [Leaf]) -> Int { leaves.sum(leaf => leaf.numbers.size) }
 
+spec fn allowance_of(leaves: [Leaf]) -> Int { leaves.sum(leaf => leaf.allowance) }
+
+proof fn shares_add_up(quarters: [Leaf], allowance: Size) {
+  spec total = listings_of(quarters)
+
+  require quarters.size == 4
+  require every quarter in quarters {
+    is_within_share(quarter.allowance, allowance, quarter.numbers.size, total)
+  }
+
+  claim allowance_of(quarters) <= allowance
+
+  shares =
+    quarters[0].allowance + quarters[1].allowance + quarters[2].allowance + quarters[3].allowance
+  sizes = quarters[0].numbers.size
+    + quarters[1].numbers.size
+    + quarters[2].numbers.size
+    + quarters[3].numbers.size
+  prove allowance_of(quarters) == shares, total == sizes
+  prove shares * total <= allowance * sizes
+}
+
+spec fn is_within_share(share: Int, allowance: Int, size: Int, total: Int) -> Bool {
+  share * total <= allowance * size and (size > 0 or share == 0)
+}
+
+proof fn lists_keep_their_allowance(leaves: [Leaf]) {
+  claim listings_of(leaves) <= allowance_of(leaves)
+}
+
 // A square counts for more than its four quarters do together.
 spec fn work_on(square: Square) -> Int {
   claim result > 0
