@@ -60,6 +60,7 @@ These hold for all strings, coordinates and budgets, short of running out of mem
 - **Crossing is exact.** `crosses` is true exactly when two segments share a point, even one between whole numbers.
 - **No crossing is missed or made up.** On a chart that `build` made, or one loaded from its bytes, `crossings` reports just the strings given to `build` that share a point with the proposed one, once each and in rising order. `is_clear` is true exactly when there are none.
 - **A suggested shift crosses none of those strings,** is parallel to the proposed one and just as long, and reports a multiple of `step` that's within `max_distance`. It's the first clear one of the shifts that are to be tried, and the answer is none only if each is blocked or out of range.
+- **A shift goes at right angles, to the side and by the distance that it reports.** Its direction is right to 14 decimal places, and its x and y are each rounded by at most 0.50001. These claims are in index/shifts.stet.
 - **The index keeps to its budget and to 512 MiB,** and every string reads back as it was given. `build` succeeds whenever those allow 17 bytes a string and 52 more.
 - **The squares' lists hold at most 16 numbers a string between them,** however the strings lie and however large the budget is.
 - **A chart that arrives whole is accepted,** and is the same chart. One that's cut short, has bytes added to its end or has any one byte changed is refused.
@@ -69,14 +70,12 @@ These hold for all strings, coordinates and budgets, short of running out of mem
 ### Where the proofs stop
 - **A forged index can hide a string.** `load` doesn't check that each string is listed in the right squares. On bytes that `build` didn't make, a reported string is still one that the chart has, and really crosses. But one may be missed, and so a shift may not be clear.
 - **Wider damage is left to the CRC-32,** which lets about one random change in four billion through. It isn't proved to be refused.
-- **Which way and how far a shift moves** is worked out in floats, and the claims about the search share that arithmetic. So it's only tested.
 - Nothing is proved about time, or about the memory that `build` and `crossings` use.
 
 ## What's only tested
-- That a shift is at right angles to the string, on the side and by the distance that it reports. Short shifts are compared with a version that uses no floats, and long ones with trigonometry.
 - That `build` succeeds on a smaller budget if a single square fits, and that `TooLarge` gives the least that would do.
 - That the bytes follow the format in index/layout.stet, and that `Damaged` names the right cause.
 - That crowded squares are split, fullest first. This affects only size and speed.
 - That the memory which `crossings` uses is in step with its answer.
 
-The tests also compare each query with a plain version that tests every string, and test/largest.stet builds, loads and queries an index of 512 MiB.
+The tests also compare each query with a plain version that tests every string and uses no floats, and test/largest.stet builds, loads and queries an index of 512 MiB.

@@ -12,8 +12,8 @@ pub type Step = u32 where it >= 1
 // its end, with x to the east and y to the north.
 pub data Shift { distance: Int, string: Segment }
 
-// The string moved this far to starboard, or none if an end would be out of range. This shares the
-// code's rounding, so only tests say that the string moves that far, and at right angles.
+// The string moved this far to starboard, or none if an end would be out of range. This shares
+// three helpers with the code, and each has its own claim.
 pub spec fn shifted(string: Segment, distance: Int) -> Segment? {
   opaque
 
@@ -108,15 +108,27 @@ fn is_clear(image: Image, string: Segment, edit blocker: Segment) -> Bool {
 type Direction { x: F64, y: F64 }
   claim @x.abs() <= 2.0, @y.abs() <= 2.0
 
+// Whether (x, y) has a length of 1, is at right angles to the heading (east, north), and is to its
+// right. The margins are for the rounding of floats.
+spec fn is_to_starboard(x: F64, y: F64, east: F64, north: F64) -> Bool {
+  (x * x + y * y - 1.0).abs() <= 1e-14
+    and (x * east + y * north).abs() <= 1e-14 * (east.abs() + north.abs())
+    and x * north - y * east > 0.0
+}
+
 // A string of no length is taken to head north.
 fn starboard_of(string: Segment) -> Direction {
+  spec east = F64(string.dx())
+  spec north = if string.start == string.end { 1.0 } else { F64(string.dy()) }
+
   claim never panics
+  claim is_to_starboard(result.x, result.y, east, north)
 
   if string.start == string.end { return Direction { x: 1.0, y: 0.0 } }
   dx = F64(string.dx())
   dy = F64(string.dy())
   length = (dx * dx + dy * dy).sqrt()
-  proof sides_are_no_longer_than_length(string.dx(), string.dy())
+  proof turning_right_gives_starboard(string.dx(), string.dy())
   Direction { x: dy / length, y: -dx / length }
 }
 
@@ -126,6 +138,7 @@ type Offset = Int where -(1 << 34) <= it <= 1 << 34
 fn part_of(distance: u32, fraction: F64) -> Offset {
   proved require fraction.abs() <= 2.0
   claim never panics
+  claim (F64(result) - fraction * F64(distance)).abs() <= 0.50001
 
   offset = (fraction * F64(distance)).round()
   prove offset.abs() <= 1e10

@@ -1,5 +1,5 @@
-// Why an offset can't overflow, and why the search can stop once both sides have run out of
-// coordinates.
+// Why a shift goes to starboard, why its offset can't overflow, and why the search can stop once
+// both sides have run out of coordinates.
 
 part of shifts
 
@@ -44,13 +44,14 @@ proof fn rounding_keeps_order(near: F64, far: F64) {
   claim if -1e10 <= far <= near <= 0.0 { -2e10 <= far.round() <= near.round() <= 0.0 }
 }
 
-proof fn sides_are_no_longer_than_length(across: Delta, up: Delta) {
+proof fn turning_right_gives_starboard(across: Delta, up: Delta) {
   require across != 0 or up != 0
 
   spec dx = F64(across)
   spec dy = F64(up)
   spec length = (dx * dx + dy * dy).sqrt()
   claim (dy / length).abs() <= 2.0, (-dx / length).abs() <= 2.0
+  claim is_to_starboard(dy / length, -dx / length, dx, dy)
 
   parts_of_a_unit(dx, dy)
 }
@@ -62,4 +63,5 @@ proof fn parts_of_a_unit(dx: F64, dy: F64) {
   spec x = dy / length
   spec y = -dx / length
   claim x.abs() <= 2.0, y.abs() <= 2.0
+  claim is_to_starboard(x, y, dx, dy)
 }
