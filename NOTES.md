@@ -3,7 +3,9 @@
 ## Open questions
 - **Can a string bend?** SPEC.md speaks of line segments, so a string is one straight segment between its two ends. A bent string has to be shared as several legs, and each leg has its own number.
 - **How small is the plotter?** SPEC.md gives no size, so the caller names one in bytes.
-- **Could an index be forged?** SPEC.md doesn't say who can touch one on its way. `load` refuses accidents, but doesn't search for each string to see that it's listed in the right squares. So rules 1 and 4 hold only for bytes that `build` made.
+- **Could an index be forged?** SPEC.md doesn't say who can touch one on its way. `load` refuses accidents, but doesn't search for each string to see that it's listed in the right squares. So rules 1 and 4 hold only for bytes that `build` made. That search wouldn't stop a forger, who could just leave a string out. It would take a signature.
+- **Is `max_distance` a hard limit?** It limits the distance before rounding, so a diagonal string with a limit of 1 can move by 1.41. The alternative is to skip such a shift, which would often lose the last step.
+- **Should a search for a shift give up?** It tries every step that it's asked to, even billions. The alternative is a limit on tries, and an answer that says it gave up.
 - **What are the coordinates?** SPEC.md says only whole numbers. They're signed 32-bit numbers on a flat grid, in a unit of the caller's choice.
 
 ## Rules that must always hold

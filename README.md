@@ -4,7 +4,7 @@ Tells a small chart plotter which strings of lobster traps a new string would cr
 It packs the shared strings and a linear quadtree of them into one run of bytes, within a size that you choose. The quadtree has no pointers. It's a sorted list of squares, split where strings crowd, and each square has a gap-coded list of string numbers. Queries read those bytes in place.
 
 ## Using it
-Add it to your program with `stet add PATH/TO/THIS/FOLDER harbor/harborlines`. Your first `stet prove` then takes about half a minute longer, since it checks the conditions that the package's functions put on each other.
+Add it to your program with `stet add PATH/TO/THIS/FOLDER harbor/harborlines`. Your first `stet prove` then takes a minute or two longer, since it checks the conditions that the package's functions put on each other.
 
 ```stet
 import harbor/harborlines { Segment }
@@ -24,7 +24,7 @@ fn main() {
 }
 ```
 
-A string is a straight `Segment` between two points. Coordinates are any `i32`, in a unit of your choice, with x to the east and y to the north. Touching and overlapping count as crossing.
+A string is a straight `Segment` between two points. Coordinates are any `i32`, in a unit of your choice, with x to the east and y to the north. Touching and overlapping count as crossing. `step` has to be at least 1 and `max_bytes` at least 0, or the call panics in your code, so check a number that someone typed.
 
 | Call | What it does |
 |-|-|
@@ -53,6 +53,8 @@ These are from bench/main.stet, on one core of an x86-64 server. Its strings are
 The budget covers the index. Building took about 100 bytes of memory a string in most trials, and 650 where dozens of traps share each spot. `crossings` needs up to 48 bytes for each string that it reports, and 1 KiB more.
 
 If many long strings share a channel or meet at one point, a query there can be slower than testing every string. It was 30 times slower in the worst trial.
+
+`find_clear_shift` can take time for every multiple of `step` up to `max_distance`, so keep that count modest. A step of 1 across the whole range of coordinates took two minutes.
 
 ## What's proved
 These hold for all strings, coordinates and budgets, short of running out of memory. The claims are in harborlines.stet, and proved.stet follows them from `build`, through `load`, to an answer.
