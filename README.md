@@ -62,9 +62,9 @@ These hold for all strings, coordinates and budgets, short of running out of mem
 - **Crossing is exact.** `crosses` is true exactly when two segments share a point, even one between whole numbers.
 - **No crossing is missed or made up.** On a chart that `build` made, or one loaded from its bytes, `crossings` reports just the strings given to `build` that share a point with the proposed one, once each and in rising order. `is_clear` is true exactly when there are none.
 - **A suggested shift crosses none of those strings,** is parallel to the proposed one and just as long, and reports a multiple of `step` that's within `max_distance`. It's the first clear one of the shifts that are to be tried, and the answer is none only if each is blocked or out of range.
-- **A shift goes at right angles, to the side and by the distance that it reports.** Its direction is right to 14 decimal places, and its x and y are each rounded by at most 0.50001. These claims are in index/shifts.stet.
+- **A shift goes at right angles, to the side and by the distance that it reports.** Its direction is right to 13 decimal places, and its x and y are each rounded by at most 0.50001. These claims are in index/shifts.stet.
 - **The index keeps to its budget and to 512 MiB,** and every string reads back as it was given. `build` succeeds whenever those allow 17 bytes a string and 52 more.
-- **The squares' lists hold at most 16 numbers a string between them,** however the strings lie and however large the budget is.
+- **The squares' lists hold at most 16 numbers a string between them,** in any chart that `build` makes, however the strings lie and however large the budget is.
 - **A chart that arrives whole is accepted,** and is the same chart. One that's cut short, has bytes added to its end or has any one byte changed is refused.
 - **Nothing can crash it.** `build`, `load` and the three queries always end, and neither they nor `string` can panic, even on forged bytes.
 - `is_clear` and `find_clear_shift` use no heap.
