@@ -75,6 +75,6 @@ fn reaches_line(segment: Segment, line: Segment) -> Bool {
 
 // Positive for a point to the left of the line, negative to its right, and 0 on it. This can need
 // 66 bits.
-fn side_of(line: Segment, point: Point) -> i128 {
+internal fn side_of(line: Segment, point: Point) -> i128 {
   i128(line.dx()) * (Int(point.y) - line.start.y) - i128(line.dy()) * (Int(point.x) - line.start.x)
 }

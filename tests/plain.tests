@@ -1,4 +1,5 @@
 // Slow and obvious versions of the package's answers, which call none of its code.
+import ../index/berths { Gear }
 import ../index/geometry { Point, Segment }
 
 pub fn crossings(strings: [Segment], proposed: Segment) -> List<u32> {
@@ -49,6 +50,33 @@ pub fn share_a_point(a: Segment, b: Segment) -> Bool {
     and is_from_0_to_1(determinant(apart, along_a), divisor)
 }
 
+pub fn are_too_close(a: Gear, b: Gear) -> Bool {
+  reach = a.berth + b.berth
+  least_squared_distance(a.string, b.string, :ceiling) <= reach * reach
+}
+
+// The least distance, rounded down. It has to be under three billion.
+pub fn gap(a: Segment, b: Segment) -> Int { Int(least_squared_distance(a, b, :floor)).isqrt() }
+
+// The nearest points are a shared one, two ends, or an end and the point that's abeam of it.
+fn least_squared_distance(a: Segment, b: Segment, rounding: Round) -> i128 {
+  if share_a_point(a, b) { return 0 }
+  var least = i128.max_value()
+  for (point, segment) in [(a.start, b), (a.end, b), (b.start, a), (b.end, a)] {
+    u = between(segment.start, point)
+    v = between(segment.end, point)
+    along = between(segment.start, segment.end)
+    least = min(least, min(dot(u, u), dot(v, v)))
+    if dot(u, along) > 0 and dot(v, along) < 0 {
+      area = determinant(u, v)
+      abeam = area.mul_div(area, dot(along, along), rounding) else panic("it's at most u squared")
+      least = min(least, abeam)
+    }
+  }
+
+  least
+}
+
 type Vector { x: i128, y: i128 }
 
 fn between(from: Point, to: Point) -> Vector {
@@ -56,6 +84,8 @@ fn between(from: Point, to: Point) -> Vector {
 }
 
 fn determinant(u: Vector, v: Vector) -> i128 { u.x * v.y - u.y * v.x }
+
+fn dot(u: Vector, v: Vector) -> i128 { u.x * v.x + u.y * v.y }
 
 fn is_from_0_to_1(numerator: i128, divisor: i128) -> Bool {
   0 <= numerator <= divisor or divisor <= numerator <= 0
