@@ -6,6 +6,7 @@
 
 pub module
 
+import ./index/berths
 import ./index/geometry { share_a_point }
 import ./index/image { Image, is_damaged_copy }
 import ./index/search
@@ -13,6 +14,8 @@ import ./index/shifts { is_tried_before, shifted }
 
 pub type Point = geometry.Point
 pub type Segment = geometry.Segment
+pub type Berth = berths.Berth
+pub type Gear = berths.Gear
 pub type Shift = shifts.Shift
 pub type Step = shifts.Step
 pub type TooLarge = image.TooLarge
@@ -31,6 +34,9 @@ pub fn build(strings: [Segment], max_bytes: Size) -> Chart fails TooLarge {
   // It fits the plotter and the format, and no string is dropped or moved to make it fit.
   claim if succeeds { result.bytes().size <= min(max_bytes, 512 * 1024 * 1024) }
   claim if succeeds { result.strings() == strings and result.is_complete() }
+  claim if succeeds {
+    every recorded in result.gear() { recorded.berth == 0 }
+  }
 
   // However the strings lie, and however much room there is, the lists grow in step with them.
   claim if succeeds { result.listing_count() <= 16 * strings.size }
@@ -39,6 +45,24 @@ pub fn build(strings: [Segment], max_bytes: Size) -> Chart fails TooLarge {
   claim if 52 + 17 * strings.size <= min(max_bytes, 512 * 1024 * 1024) { succeeds }
 
   Chart { image: image.build(strings, max_bytes) }
+}
+
+// Makes a chart as `build` does, of strings that may have berths. Those count toward max_bytes, and
+// take no room if they're all 0.
+pub fn build_with_berths(shared: [Gear], max_bytes: Size) -> Chart fails TooLarge {
+  claim never panics
+  claim terminates
+
+  // It fits the plotter and the format, and no berth is narrowed or dropped to make it fit.
+  claim if succeeds { result.bytes().size <= min(max_bytes, 512 * 1024 * 1024) }
+  claim if succeeds { result.gear() == shared and result.is_complete() }
+  claim if succeeds { result.listing_count() <= 16 * shared.size }
+
+  // There's always room in 19 bytes a string and 53 more.
+  claim if 53 + 19 * shared.size <= min(max_bytes, 512 * 1024 * 1024) { succeeds }
+
+  strings = shared.map(gear => gear.string)
+  Chart { image: image.build(strings, max_bytes, berths: shared.map(gear => gear.berth)) }
 }
 
 // Makes a chart from another's bytes, and keeps them as they are.
@@ -76,6 +100,11 @@ pub spec fn Chart.strings(self) -> [Segment] {
   range_list(0, @image.header.string_count).map(number => @image.recorded(number))
 }
 
+// The recorded strings with their berths, in order of their numbers.
+pub spec fn Chart.gear(self) -> [Gear] {
+  range_list(0, @image.header.string_count).map(number => @image.gear_at(number))
+}
+
 // Whether each string is listed in every square that it passes through. That's true of any chart
 // that `build` made, but `load` doesn't check it, so it may be false of a forged one.
 pub spec fn Chart.is_complete(self) -> Bool { @image.is_complete() }
@@ -88,6 +117,13 @@ pub fn Chart.string(self, number: Int) -> Segment? {
   claim result == @strings().get(number)
 
   if 0 <= number < @string_count() { @image.string(number) } else { none }
+}
+
+pub fn Chart.berth(self, number: Int) -> Berth? {
+  claim never panics
+  claim result == @gear().get(number)?.berth
+
+  if 0 <= number < @string_count() { @image.berth(number) } else { none }
 }
 
 // The numbers of the strings that the proposed one would cross, touch or overlap, in rising order.

@@ -17,19 +17,30 @@ proof fn damage_shows(copied: Image, original: Image) {
   claim not is_damaged_copy(copied.bytes, original.bytes)
 
   if copied.bytes.is_prefix_of(original.bytes) or original.bytes.is_prefix_of(copied.bytes) {
-    same_start_has_same_header(copied, original)
+    same_fields_make_same_header(copied, original)
+    prove copied.header == original.header by {
+      bits.byte_is_field(copied.bytes, 34)
+      bits.byte_is_field(original.bytes, 34)
+    }
   } else if copied.bytes.size == original.bytes.size {
     prove every at, byte in copied.bytes {
       if copied.bytes == original.bytes.with_item_at(at, byte) { byte == original.bytes[at] }
     } by {
-      change_breaks_seal(original.bytes, at, byte)
+      if at < layout.checksum_at {
+        // The checksum doesn't cover the signature, but an index with berths is larger.
+        same_fields_make_same_header(copied, original)
+        berths_take_room(copied.header)
+        berths_take_room(original.header)
+      }
+
+      change_breaks_seal(original.bytes, original.header.signature(), at, byte)
     }
   }
 }
 
-proof fn same_start_has_same_header(a: Image, b: Image) {
-  require a.bytes[..layout.header_size] == b.bytes[..layout.header_size]
-  claim a.header == b.header
+proof fn same_fields_make_same_header(a: Image, b: Image) {
+  require a.bytes[8..layout.plain_header_size] == b.bytes[8..layout.plain_header_size]
+  claim Header { ..a.header, berth_width: 0 } == Header { ..b.header, berth_width: 0 }
 
   prove every at in 8..=28 {
     bits.field(a.bytes, 8 * at, 32) == bits.field(b.bytes, 8 * at, 32)
@@ -38,16 +49,22 @@ proof fn same_start_has_same_header(a: Image, b: Image) {
     bits.word_is_field(b.bytes, at)
   }
 
-  prove every at in 32..layout.header_size {
+  prove every at in 32..layout.plain_header_size {
     bits.field(a.bytes, 8 * at, 8) == bits.field(b.bytes, 8 * at, 8)
   }
 }
 
-proof fn change_breaks_seal(bytes: [u8], at: Int, byte: u8) {
-  require is_sealed(bytes), 0 <= at < bytes.size
+proof fn berths_take_room(header: Header) {
+  claim if header.berth_width > 0 {
+    header.layout().size > Header { ..header, berth_width: 0 }.layout().size
+  }
+}
+
+proof fn change_breaks_seal(bytes: [u8], signature: u32, at: Int, byte: u8) {
+  require is_sealed(bytes, signature), 0 <= at < bytes.size
 
   spec changed = bytes.with_item_at(at, byte)
-  claim if is_sealed(changed) { byte == bytes[at] }
+  claim if is_sealed(changed, signature) { byte == bytes[at] }
 
   from = layout.checked_from
 

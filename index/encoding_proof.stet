@@ -14,10 +14,17 @@ spec fn fits_fields(header: Header, string: Segment) -> Bool {
   header.grid.holds(string) and string.extent() <= header.longest
 }
 
-spec fn has_strings(bytes: [u8], header: Header, places: Layout, strings: [Segment]) -> Bool {
+spec fn has_strings(
+  bytes: [u8],
+  header: Header,
+  places: Layout,
+  strings: [Segment],
+  berths: [Berth],
+) -> Bool {
   every number, string in strings {
     fields_at(bytes, header, places, number)
-      == (string.start.x, string.start.y, string.dx(), string.dy())
+        == (string.start.x, string.start.y, string.dx(), string.dy())
+      and berth_field(bytes, header, places, number) == berth_of(berths, number)
   }
 }
 
@@ -60,9 +67,10 @@ spec fn has_tables(
   header: Header,
   places: Layout,
   strings: [Segment],
+  berths: [Berth],
   leaves: [Leaf],
 ) -> Bool {
-  has_strings(bytes, header, places, strings)
+  has_strings(bytes, header, places, strings, berths)
     and has_keys(bytes, places.keys, header.totals.depth, leaves)
     and has_offsets(bytes, places.offsets, leaves, leaves.size + 1)
     and has_lists(bytes, places.lists_start, leaves, leaves.size)
@@ -75,10 +83,11 @@ proof fn squares_fit_their_keys(leaves: [Leaf], depth: Depth) {
   prove every place in 0..leaves.size { place < leaves[place].square.end_key(depth) }
 }
 
-proof fn written_image_is_right(image: Image, strings: [Segment], grown: Tree) {
+proof fn written_image_is_right(image: Image, strings: [Segment], berths: [Berth], grown: Tree) {
   require describes(image.header, strings, grown)
-  require has_tables(image.bytes, image.header, image.layout, strings, grown.leaves)
+  require has_tables(image.bytes, image.header, image.layout, strings, berths, grown.leaves)
   claim every number, string in strings { image.recorded(number) == string }
+  claim every number in 0..strings.size { image.berth_at(number) == berth_of(berths, number) }
   claim image.is_well_formed(), image.is_complete()
   claim image.listing_count() == tree.listings_of(grown.leaves)
 

@@ -3,17 +3,18 @@
 part meaning, encoding_proof, damage_proof
 
 import crc
+import ./berths { Berth, Gear, widest_berth }
 import ./bits
 import ./gaps
 import ./geometry { Segment }
 import ./grid { Depth, Grid }
-import ./layout { Header, Layout, Table }
+import ./layout { BerthWidth, Header, Layout, Table }
 import ./spots { Spot, passes_through }
 import ./tree { Leaf, Totals, Tree }
 
 // The header and the layout are worked out from the bytes once, so that no query has to.
 pub type Image { pub readonly bytes: List<u8>, pub readonly header: Header, layout: Layout }
-  claim is_sealed(@bytes), @header.is_possible(), @header.is_in(@bytes)
+  claim is_sealed(@bytes, @header.signature()), @header.is_possible(), @header.is_in(@bytes)
   claim @layout == @header.layout(), @bytes.size == @layout.size
 
 pub type Cap = Size where it <= layout.max_size
@@ -27,18 +28,32 @@ TooLarge is Shown {
   }
 }
 
-// Only a test lowers the cap, so that it needn't build 512 MiB to reach it.
-pub fn build(strings: [Segment], max_bytes: Size, cap: Cap = layout.max_size) -> Image
-    fails TooLarge {
+// There's a berth for each string, or there are none. Only a test lowers the cap, so that it
+// needn't build 512 MiB to reach it.
+pub fn build(
+  strings: [Segment],
+  max_bytes: Size,
+  berths: [Berth] = [],
+  cap: Cap = layout.max_size,
+) -> Image fails TooLarge {
+  proved require berths.is_empty() or berths.size == strings.size
   claim never panics
   claim if fails refusal {
-    min(max_bytes, cap) == refusal.allowed < refusal.needed <= 52 + 17 * strings.size
+    min(max_bytes, cap) == refusal.allowed < refusal.needed <= 53 + 19 * strings.size
+  }
+
+  claim if fails refusal and berths.all(berth => berth == 0) {
+    refusal.needed <= 52 + 17 * strings.size
   }
 
   claim if succeeds { result.bytes.size <= min(max_bytes, cap) }
   claim if succeeds { result.header.string_count == strings.size }
   claim if succeeds {
     every number, string in strings { result.recorded(number) == string }
+  }
+
+  claim if succeeds {
+    every number in 0..strings.size { result.berth_at(number) == berth_of(berths, number) }
   }
 
   claim if succeeds { result.is_well_formed() and result.is_complete() }
@@ -57,7 +72,14 @@ pub fn build(strings: [Segment], max_bytes: Size, cap: Cap = layout.max_size) ->
   }
 
   totals = Totals.of_one_square(strings.size)
-  smallest = Header { grid: harbor, longest: u32(longest), string_count: strings.size, totals }
+  smallest = Header {
+    grid: harbor,
+    longest: u32(longest),
+    string_count: strings.size,
+    totals,
+    berth_width: width_for(berths),
+  }
+
   needed = smallest.layout().size
   if needed > allowed { fail TooLarge { needed, allowed } }
 
@@ -69,54 +91,77 @@ pub fn build(strings: [Segment], max_bytes: Size, cap: Cap = layout.max_size) ->
   header = Header { ..smallest, totals: grown.totals }
   places = header.layout()
   proof squares_fit_their_keys(grown.leaves, grown.totals.depth)
-  image = Image { bytes: encode(header, strings, grown.leaves), header, layout: places }
-  proof written_image_is_right(image, strings, grown)
+  image = Image { bytes: encode(header, strings, berths, grown.leaves), header, layout: places }
+  proof written_image_is_right(image, strings, berths, grown)
   image
 }
 
-fn encode(header: Header, strings: [Segment], leaves: [Leaf]) -> List<u8> {
+// A string that's shared without a berth has 0.
+pub fn berth_of(berths: [Berth], number: Int) -> Berth { berths.get(number) else 0 }
+
+fn width_for(berths: [Berth]) -> BerthWidth {
+  claim every berth in berths { berth < 1 << result }
+  claim if berths.all(berth => berth == 0) { result == 0 }
+
+  bits.width_of(berths.max() else 0)
+}
+
+fn encode(header: Header, strings: [Segment], berths: [Berth], leaves: [Leaf]) -> List<u8> {
   proved require header.is_possible(), header.string_count == strings.size
   proved require header.totals.square_count == leaves.size
   proved require header.totals.list_bits == tree.list_bits_of(leaves)
   proved require every string in strings { fits_fields(header, string) }
+  proved require every berth in berths { berth < 1 << header.berth_width }
   proved require every leaf in leaves { leaf.square.depth <= header.totals.depth }
   claim never panics
-  claim is_sealed(result), header.is_in(result), result.size == header.layout().size
-  claim has_tables(result, header, header.layout(), strings, leaves)
+  claim is_sealed(result, header.signature()),
+    header.is_in(result),
+    result.size == header.layout().size
+  claim has_tables(result, header, header.layout(), strings, berths, leaves)
 
   places = header.layout()
   var writer = bits.Writer(blank_size: layout.checked_from)
   header.write(edit writer)
-  write_strings(edit writer, header, places, strings)
+  write_strings(edit writer, header, places, strings, berths)
   write_keys(edit writer, places.keys, header.totals.depth, leaves)
   write_offsets(edit writer, places.offsets, leaves)
   write_lists(edit writer, leaves)
 
   var bytes = writer.finish()
-  seal(edit bytes)
+  seal(edit bytes, header.signature())
   bytes
 }
 
-fn write_strings(edit writer: bits.Writer, header: Header, places: Layout, strings: [Segment]) {
-  proved require writer.position() == layout.strings_start
+fn write_strings(
+  edit writer: bits.Writer,
+  header: Header,
+  places: Layout,
+  strings: [Segment],
+  berths: [Berth],
+) {
+  proved require writer.position() == places.strings_start
+  proved require every berth in berths { berth < 1 << header.berth_width }
   proved require places == header.layout(), every string in strings { fits_fields(header, string) }
   claim never panics
   claim writer.follows(old writer)
-  claim writer.position() == layout.strings_start + strings.size * places.string_width
+  claim writer.position() == places.strings_start + strings.size * places.string_width
   claim every finished: List<u8> {
-    if writer.leads_to(finished) { has_strings(finished, header, places, strings) }
+    if writer.leads_to(finished) { has_strings(finished, header, places, strings, berths) }
   }
 
   for number, string in strings {
-    invariant writer.position() == layout.strings_start + number * places.string_width
+    invariant writer.position() == places.strings_start + number * places.string_width
     invariant every finished: List<u8> {
-      if writer.leads_to(finished) { has_strings(finished, header, places, strings[..number]) }
+      if writer.leads_to(finished) {
+        has_strings(finished, header, places, strings[..number], berths)
+      }
     }
 
     writer.put(Int(string.start.x) - header.grid.west, places.position_width)
     writer.put(Int(string.start.y) - header.grid.south, places.position_width)
     writer.put(string.dx() + header.longest, places.delta_width)
     writer.put(string.dy() + header.longest, places.delta_width)
+    writer.put(berth_of(berths, number), header.berth_width)
   }
 }
 
@@ -185,12 +230,12 @@ fn write_lists(edit writer: bits.Writer, leaves: [Leaf]) {
   }
 }
 
-fn seal(edit bytes: List<u8>) {
-  require bytes.size >= layout.header_size
-  claim is_sealed(bytes), bytes.size == old bytes.size
+fn seal(edit bytes: List<u8>, signature: u32) {
+  require bytes.size >= layout.plain_header_size
+  claim is_sealed(bytes, signature), bytes.size == old bytes.size
   claim bytes[layout.checked_from..] == (old bytes)[layout.checked_from..]
 
-  bytes.store_le32(0, layout.signature)
+  bytes.store_le32(0, signature)
   bytes.store_le32(layout.checksum_at, checksum(bytes))
 }
 
@@ -223,15 +268,22 @@ pub fn load(take bytes: List<u8>) -> Image fails Damaged {
     damage_shows(result, sent)
   }
 
-  if bytes.le32(0) != layout.signature { fail :not_an_index }
-  if bytes.size < layout.header_size { fail :wrong_size }
+  signature = bytes.le32(0) else fail :not_an_index
+  if signature != layout.plain_signature and signature != layout.berths_signature {
+    fail :not_an_index
+  }
+
+  if bytes.size < layout.header_size(signature) { fail :wrong_size }
   header = Header.read(bytes) else fail :malformed
   places = header.layout()
   if bytes.size != places.size { fail :wrong_size }
   if bytes.load_le32(layout.checksum_at) != checksum(bytes) { fail :wrong_checksum }
 
   image = Image { bytes, header, layout: places }
-  if not (image.has_valid_strings() and image.has_valid_keys() and image.has_valid_lists()) {
+  if not (image.has_valid_strings()
+      and image.has_valid_keys()
+      and image.has_valid_lists()
+      and image.has_valid_berths()) {
     fail :malformed
   }
 
@@ -245,6 +297,18 @@ fn Image.has_valid_strings(self) -> Bool {
   for number in 0..@header.string_count {
     (x, y, dx, dy) = @string_fields(number)
     if not (harbor.has_point(x, y) and harbor.has_point(x + dx, y + dy)) { return false }
+  }
+
+  true
+}
+
+fn Image.has_valid_berths(self) -> Bool {
+  claim result == @berths_are_in_range()
+
+  // A narrower field can't hold too much.
+  if 1 << @header.berth_width <= widest_berth { return true }
+  for number in 0..@header.string_count {
+    if @read_berth(number) > widest_berth { return false }
   }
 
   true
@@ -293,13 +357,31 @@ inline fn Image.string_fields(self, number: Int) -> (Int, Int, Int, Int) {
 
   position_width = @layout.position_width
   delta_width = @layout.delta_width
-  position_at = layout.strings_start + number * @layout.string_width
+  position_at = @layout.strings_start + number * @layout.string_width
   delta_at = position_at + 2 * position_width
   x = @header.grid.west + bits.read(@bytes, position_at, position_width)
   y = @header.grid.south + bits.read(@bytes, position_at + position_width, position_width)
   dx = bits.read(@bytes, delta_at, delta_width) - @header.longest
   dy = bits.read(@bytes, delta_at + delta_width, delta_width) - @header.longest
   (x, y, dx, dy)
+}
+
+pub inline fn Image.berth(self, number: Int) -> Berth {
+  proved require @berths_are_in_range(), 0 <= number < @header.string_count
+  claim never panics
+  claim result == @berth_at(number)
+
+  @read_berth(number)
+}
+
+inline fn Image.read_berth(self, number: Int) -> bits.Field {
+  proved require 0 <= number < @header.string_count
+  claim never panics
+  claim result == @berth_at(number)
+
+  position_at = @layout.strings_start + number * @layout.string_width
+  berth_at = position_at + 2 * (@layout.position_width + @layout.delta_width)
+  bits.read(@bytes, berth_at, @header.berth_width)
 }
 
 // The key of the square at this place in the sorted list.

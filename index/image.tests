@@ -13,6 +13,17 @@ test "an index of one string, worked by hand" {
   expect bytes[36..] == [0; 9]
 }
 
+test "the same string with a berth, worked by hand" {
+  bytes = build([Segment(-1, 5, 2, 4)], 100, berths: [5]).bytes
+  expect bytes[..4] == "HBL2".bytes and bytes.load_le32(4) == crc.crc32(0, bytes[8..])
+  expect bytes[8..32].load_le32s(word => word) == [0xffff_ffff, 4, 3, 1, 1, 6]
+  expect bytes[32..35] == [2, 0, 3]
+
+  // The berth comes between the rest of the string and the offsets.
+  expect bytes.load_le32(35) == 0b110_000_101_010_110_01_00
+  expect bytes[39..] == [0; 8]
+}
+
 test "every string, key and list reads back" (seed: Int) {
   var rng = random.new(seed)
   for waters in all_waters {

@@ -1,10 +1,12 @@
 // The format of an index. It's one run of bit fields, lowest bit first, and is searched as it is.
 //
-//   32 bits   "HBL1"
+//   32 bits   "HBL2" if any string has a berth, and otherwise "HBL1"
 //   32 bits   the CRC-32 of all the bytes after it
 //   32 bits   each of the grid's west and south, longest, string_count, square_count and list_bits
 //   8 bits    each of the grid's level, and depth
-//   strings   for each string, its start's x and y from the grid's corner, and dx and dy plus longest
+//   8 bits    berth_width, from 1 to 20. "HBL1" leaves this out, and its berths take no bits
+//   strings   for each string, its start's x and y from the grid's corner, dx and dy plus longest,
+//             and its berth
 //   keys      for each square, its key. These rise from 0, and a square ends where the next begins
 //   offsets   for each square, the bit in `lists` where its list starts, and then list_bits
 //   lists     for each square, the numbers of the strings that touch it (gaps.stet)
@@ -16,20 +18,31 @@ import ./bits { Width }
 import ./grid { Grid, Level }
 import ./tree { StringCount, Totals }
 
-pub const signature: u32 = 0x314c_4248
+pub const plain_signature: u32 = 0x314c_4248
+pub const berths_signature: u32 = 0x324c_4248
 pub const checksum_at = 4
 pub const checked_from = 8
-pub const header_size = 34
+pub const plain_header_size = 34
 
 // In an index of up to this many bytes, any count of bits fits in the header's 32.
 pub const max_size = 1 << 29
+
+pub type BerthWidth = Int where 0 <= it <= 20
 
 pub data Header {
   grid: Grid,
   longest: u32,  // No string runs farther than this along either axis.
   string_count: StringCount,
   totals: Totals,
+  berth_width: BerthWidth,
 }
+
+pub fn Header.signature(self) -> u32 {
+  if @berth_width > 0 { berths_signature } else { plain_signature }
+}
+
+// The bytes that a header takes, if it starts with this signature.
+pub fn header_size(signature: u32) -> Int { plain_header_size + Int(signature == berths_signature) }
 
 // Whether an index could have this header.
 pub spec fn Header.is_possible(self) -> Bool {
@@ -50,13 +63,14 @@ pub spec fn Header.is_in(self, bytes: [u8]) -> Bool {
     and bits.field(bytes, 8 * 28, 32) == @totals.list_bits
     and bits.field(bytes, 8 * 32, 8) == @grid.level
     and bits.field(bytes, 8 * 33, 8) == @totals.depth
+    and (@berth_width == 0 or bits.field(bytes, 8 * 34, 8) == @berth_width)
 }
 
 // This starts after the signature and the checksum, which are filled in last.
 pub fn Header.write(self, edit writer: bits.Writer) {
   proved require @is_possible(), writer.position() == 8 * checked_from
   claim never panics
-  claim writer.follows(old writer), writer.position() == strings_start
+  claim writer.follows(old writer), writer.position() == 8 * header_size(@signature())
   claim every finished: List<u8> {
     if writer.leads_to(finished) { @is_in(finished) }
   }
@@ -69,20 +83,24 @@ pub fn Header.write(self, edit writer: bits.Writer) {
   writer.put(@totals.list_bits, 32)
   writer.put(@grid.level, 8)
   writer.put(@totals.depth, 8)
+  if @berth_width > 0 { writer.put(@berth_width, 8) }
 }
 
 // Returns none if a number is one that no index has.
 pub fn Header.read(bytes: [u8]) -> Header? {
-  require bytes.size >= header_size
+  require bytes.size >= plain_header_size, bytes.size >= header_size(bytes.load_le32(0))
   claim every header: Header {
-    (result == header) == (header.is_possible() and header.is_in(bytes))
+    (result == header)
+      == (header.is_possible() and header.is_in(bytes) and header.signature() == bytes.load_le32(0))
   }
 
   prove every at in 8..=28 { bits.field(bytes, 8 * at, 32) == bytes.load_le32(at) } by {
     bits.word_is_field(bytes, at)
   }
 
-  prove every at in 32..header_size { bits.field(bytes, 8 * at, 8) == bytes[at] }
+  prove every at in 32..header_size(bytes.load_le32(0)) {
+    bits.field(bytes, 8 * at, 8) == bytes[at]
+  }
 
   harbor = Grid {
     west: i32.wrap(bytes.load_le32(8)),
@@ -100,7 +118,10 @@ pub fn Header.read(bytes: [u8]) -> Header? {
   if string_count > list_bits { return none }
 
   totals = Totals { square_count, depth, list_bits }
-  Header { grid: harbor, longest: bytes.load_le32(16), string_count, totals }
+  signature = bytes.load_le32(0)
+  berth_width = try BerthWidth.of(if signature == berths_signature { bytes[34] } else { 0 })
+  header = Header { grid: harbor, longest: bytes.load_le32(16), string_count, totals, berth_width }
+  if header.signature() == signature { header } else { none }
 }
 
 // Where a table starts, in bits, and the width of its fields.
@@ -118,6 +139,7 @@ pub inline fn Table.read(self, bytes: [u8], index: Int) -> bits.Field {
 
 // Where everything is in an index. Its size is in bytes, and the rest in bits.
 pub data Layout {
+  strings_start: Size,
   position_width: Width,
   delta_width: Width,
   string_width: Size,
@@ -127,13 +149,12 @@ pub data Layout {
   size: Size,
 }
 
-pub const strings_start = 8 * header_size
-
 pub fn Header.layout(self) -> Layout {
   claim never panics
 
+  strings_start = 8 * header_size(@signature())
   delta_width = bits.width_of(2 * Int(@longest))
-  string_width = 2 * (@grid.level + delta_width)
+  string_width = 2 * (@grid.level + delta_width) + @berth_width
   keys = Table { start: strings_start + @string_count * string_width, width: 2 * @totals.depth }
   offsets = Table {
     start: keys.start + @totals.square_count * keys.width,
@@ -143,6 +164,7 @@ pub fn Header.layout(self) -> Layout {
   lists_start = offsets.start + (@totals.square_count + 1) * offsets.width
   size = bits.packed_size(lists_start + @totals.list_bits)
   Layout {
+    strings_start,
     position_width: @grid.level,
     delta_width,
     string_width,

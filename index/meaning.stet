@@ -10,6 +10,29 @@ pub spec fn Image.recorded(self, number: Int) -> Segment {
   Segment(i32.wrap(x), i32.wrap(y), i32.wrap(x + dx), i32.wrap(y + dy))
 }
 
+// The berth that the string with this number has.
+pub spec fn Image.berth_at(self, number: Int) -> Int {
+  opaque
+
+  claim result >= 0
+
+  berth_field(@bytes, @header, @layout, number)
+}
+
+// The string that has this number, with its berth. Only a malformed image has one that's too wide.
+pub spec fn Image.gear_at(self, number: Int) -> Gear {
+  Gear { string: @recorded(number), berth: min(@berth_at(number), widest_berth) }
+}
+
+spec fn berth_field(bytes: [u8], header: Header, places: Layout, number: Int) -> Int {
+  position_at = places.strings_start + number * places.string_width
+  bits.field(
+    bytes,
+    position_at + 2 * (places.position_width + places.delta_width),
+    header.berth_width,
+  )
+}
+
 // A string's start, and how far it runs along each axis.
 spec fn fields_at(
   bytes: [u8],
@@ -17,7 +40,7 @@ spec fn fields_at(
   places: Layout,
   number: Int,
 ) -> (Int, Int, Int, Int) {
-  position_at = layout.strings_start + number * places.string_width
+  position_at = places.strings_start + number * places.string_width
   delta_at = position_at + 2 * places.position_width
   (
     header.grid.west + bits.field(bytes, position_at, places.position_width),
@@ -60,7 +83,16 @@ pub spec fn Image.listing_count(self) -> Int {
 
 // All that a query relies on to stay in bounds.
 pub spec fn Image.is_well_formed(self) -> Bool {
-  @strings_are_on_the_grid() and @keys_rise_from_zero() and @lists_are_in_order()
+  @strings_are_on_the_grid()
+    and @keys_rise_from_zero()
+    and @lists_are_in_order()
+    and @berths_are_in_range()
+}
+
+pub spec fn Image.berths_are_in_range(self) -> Bool {
+  opaque
+
+  every number in 0..@header.string_count { @berth_at(number) <= widest_berth }
 }
 
 pub spec fn Image.strings_are_on_the_grid(self) -> Bool {
@@ -123,9 +155,9 @@ pub spec fn Image.key_of(self, spot: Spot) -> Int {
   @header.grid.key_of(spot, @header.totals.depth)
 }
 
-// Whether the bytes start with the signature and their own checksum.
-spec fn is_sealed(bytes: [u8]) -> Bool {
-  bytes.size >= layout.header_size
-    and bytes.load_le32(0) == layout.signature
+// Whether the bytes start with this signature and their own checksum.
+spec fn is_sealed(bytes: [u8], signature: u32) -> Bool {
+  bytes.size >= layout.plain_header_size
+    and bytes.load_le32(0) == signature
     and bytes.load_le32(layout.checksum_at) == crc.crc32_of(0, bytes[layout.checked_from..])
 }

@@ -1,6 +1,7 @@
 // Each test spoils one thing in an index and gives it a new checksum, so that only one of load's
 // other checks can refuse it.
 import crc
+import ../index/berths { Berth }
 import ../index/geometry { Segment }
 import ../index/image
 import ../index/layout { Header, Layout }
@@ -9,8 +10,8 @@ import ./samples { highest }
 // A copy of an index that's being changed.
 type Forgery { bytes: List<u8>, places: Layout }
 
-fn Forgery.new(strings: [Segment]) -> Forgery {
-  built = image.build(strings, 1 << 20)
+fn Forgery.new(strings: [Segment], berths: [Berth] = []) -> Forgery {
+  built = image.build(strings, 1 << 20, berths)
   Forgery { bytes: built.bytes, places: built.header.layout() }
 }
 
@@ -91,14 +92,14 @@ test "a list can't name a string past the last" {
 test "a string has to end on the grid" {
   // Each field has 2 bits for a position, or 3 for a difference plus 3.
   var forgery = Forgery([Segment(0, 0, 3, 3)])
-  forgery.set(layout.strings_start + each(4, 7), 3, each(2, 7))
+  forgery.set(forgery.places.strings_start + each(4, 7), 3, each(2, 7))
   expect not forgery.is_accepted()
 }
 
 test "a string has to start within the range of coordinates" {
   // The grid reaches one unit past that range. This starts the string there, and ends it inside.
   var forgery = Forgery([Segment(highest, highest, highest - 2, highest - 2)])
-  forgery.set(layout.strings_start + each(0, 2), 2, 3)
+  forgery.set(forgery.places.strings_start + each(0, 2), 2, 3)
   expect not forgery.is_accepted()
 }
 
@@ -107,5 +108,20 @@ test "a tree can't be deeper than its grid, or have no squares or too many" {
   expect Header.read(bytes) is not none
   (at, value) = each((33, u8(4)), (24, u8(0)), (24, u8(17)), (32, u8(33)))
   bytes[at] = value
+  expect Header.read(bytes) is none
+}
+
+test "a berth can't be over a million, though its field has room" {
+  // A lone trap's position takes no bits.
+  var forgery = Forgery([Segment(0, 0, 0, 0)], [600_000])
+  berth = each(1_000_000, 1_000_001, (1 << 20) - 1)
+  forgery.set(forgery.places.strings_start, 20, berth)
+  expect forgery.is_accepted() == (berth == 1_000_000)
+}
+
+test "an index with berths has to give them from 1 to 20 bits" {
+  var bytes = Forgery([Segment(0, 0, 0, 0)], [1]).bytes
+  expect Header.read(bytes) is not none
+  bytes[34] = each(0, 21, 255)
   expect Header.read(bytes) is none
 }

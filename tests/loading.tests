@@ -1,5 +1,6 @@
+import codec
 import crc
-import harborlines { Chart, Segment, build, load }
+import harborlines { Chart, Gear, Segment, TooLarge, build, build_with_berths, load }
 import random
 import ./plain
 import ./samples { Waters, all_waters, highest, lowest }
@@ -7,9 +8,15 @@ import ./samples { Waters, all_waters, highest, lowest }
 // At the top of the range, a string that's moved a little has no valid coordinates.
 const waters = Waters { low: highest - 200, high: highest, longest: 12 }
 
+// A test that calls this runs twice, without berths and with them.
 fn sample_bytes() -> List<u8> {
   var rng = random.new(1)
-  chart = build(waters.draw_many(140, edit rng), 4096)
+  chart = if each(false, true) {
+    build_with_berths(waters.draw_gear(140, edit rng), 4096)
+  } else {
+    build(waters.draw_many(140, edit rng), 4096)
+  }
+
   expect chart.square_count() > 4
   copy chart.bytes()
 }
@@ -53,6 +60,45 @@ test "a loaded chart has the same strings and gives the same answers" (seed: Int
       expect chart.crossings(proposed) == plain.crossings(strings, proposed)
     }
   }
+}
+
+test "every berth comes back, in any room that will do, and no less will" (seed: Int) {
+  var rng = random.new(seed)
+  for source in all_waters {
+    shared = source.draw_gear(rng.below(200), edit rng)
+    least = build_with_berths(shared, 0).bytes().size catch too_large { too_large.needed }
+    expect build_with_berths(shared, least - 1) fails TooLarge { needed: least, allowed: least - 1 }
+    for room in [least, least + rng.below(200)] {
+      chart = load(build_with_berths(shared, room).bytes())
+      expect chart.bytes().size <= room
+      expect chart.berth(-1) is none and chart.berth(shared.size) is none
+      for number, gear in shared {
+        expect chart.string(number) == gear.string and chart.berth(number) == gear.berth
+      }
+    }
+  }
+}
+
+test "berths of 0 leave a chart's bytes as they were" (strings: List<Segment>) {
+  shared = strings.map(string => Gear { string })
+  expect build_with_berths(shared, 1 << 20).bytes() == build(strings, 1 << 20).bytes()
+}
+
+test "a chart that was saved before there were berths loads, and is still built the same" {
+  saved = codec.from_hex(
+    "48424c31dc31ab3e00000000000000006400000002000000010000000700000007000000321980824c8603000000000000000000"
+  ) else panic("it's hex")
+  chart = load(saved)
+  expect chart.berth(0) == 0 and chart.berth(1) == 0
+
+  shared = [Gear { string: Segment(0, 0, 100, 0) }, Gear { string: Segment(0, 20, 100, 20) }]
+  expect build_with_berths(shared, 52).bytes() == saved
+}
+
+test "an index that's given the other version's signature is refused" {
+  var bytes = sample_bytes()
+  bytes[3] = if bytes[3] == '1' { '2' } else { '1' }
+  expect not try_queries(bytes)
 }
 
 test "charts whose fields have no bits load" {

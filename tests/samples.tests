@@ -1,5 +1,6 @@
 // Segments for the tests to try.
 import random
+import ../index/berths { Berth, Gear, widest_berth }
 import ../index/geometry { Segment }
 
 pub const lowest: i32 = -0x8000_0000
@@ -41,6 +42,16 @@ pub fn Waters.draw(self, edit rng: random.Rng) -> Segment {
 
 pub fn Waters.draw_many(self, count: Size, edit rng: random.Rng) -> List<Segment> {
   List.filled_by(count, _ => @draw(edit rng))
+}
+
+// A berth in proportion to the strings, or now and then one of any width.
+pub fn Waters.draw_berth(self, edit rng: random.Rng) -> Berth {
+  widest = if rng.below(40) == 0 { 1 << rng.below(22) } else { @longest >> rng.below(4) }
+  min(rng.between(0, widest), widest_berth)
+}
+
+pub fn Waters.draw_gear(self, count: Size, edit rng: random.Rng) -> List<Gear> {
+  List.filled_by(count, _ => Gear { string: @draw(edit rng), berth: @draw_berth(edit rng) })
 }
 
 fn Waters.near(self, coordinate: Int, edit rng: random.Rng) -> i32 {
