@@ -1,6 +1,6 @@
 // An index as the bytes that a plotter holds: writing them, and reading their parts in place.
 
-part meaning, encoding_proof, damage_proof
+part wide_berths, meaning, encoding_proof, damage_proof
 
 import crc
 import ./berths { Berth, Gear, widest_berth }
@@ -12,10 +12,16 @@ import ./layout { BerthWidth, Header, Layout, Table }
 import ./spots { Spot, passes_through }
 import ./tree { Leaf, Totals, Tree }
 
-// The header and the layout are worked out from the bytes once, so that no query has to.
-pub type Image { pub readonly bytes: List<u8>, pub readonly header: Header, layout: Layout }
+// The other fields are worked out from the bytes once, so that no query has to.
+pub type Image {
+  pub readonly bytes: List<u8>,
+  pub readonly header: Header,
+  layout: Layout,
+  pub readonly wide_berths: WideBerths,
+}
   claim is_sealed(@bytes, @header.signature()), @header.is_possible(), @header.is_in(@bytes)
   claim @layout == @header.layout(), @bytes.size == @layout.size
+  claim @wide_berths == find_wide_berths(@bytes, @header, @layout)
 
 pub type Cap = Size where it <= layout.max_size
 
@@ -91,7 +97,9 @@ pub fn build(
   header = Header { ..smallest, totals: grown.totals }
   places = header.layout()
   proof squares_fit_their_keys(grown.leaves, grown.totals.depth)
-  image = Image { bytes: encode(header, strings, berths, grown.leaves), header, layout: places }
+  bytes = encode(header, strings, berths, grown.leaves)
+  wide_berths = find_wide_berths(bytes, header, places)
+  image = Image { bytes, header, layout: places, wide_berths }
   proof written_image_is_right(image, strings, berths, grown)
   image
 }
@@ -279,7 +287,8 @@ pub fn load(take bytes: List<u8>) -> Image fails Damaged {
   if bytes.size != places.size { fail :wrong_size }
   if bytes.load_le32(layout.checksum_at) != checksum(bytes) { fail :wrong_checksum }
 
-  image = Image { bytes, header, layout: places }
+  wide_berths = find_wide_berths(bytes, header, places)
+  image = Image { bytes, header, layout: places, wide_berths }
   if not (image.has_valid_strings()
       and image.has_valid_keys()
       and image.has_valid_lists()
@@ -308,7 +317,7 @@ fn Image.has_valid_berths(self) -> Bool {
   // A narrower field can't hold too much.
   if 1 << @header.berth_width <= widest_berth { return true }
   for number in 0..@header.string_count {
-    if @read_berth(number) > widest_berth { return false }
+    if read_berth(@bytes, @header, @layout, number) > widest_berth { return false }
   }
 
   true
@@ -371,17 +380,18 @@ pub inline fn Image.berth(self, number: Int) -> Berth {
   claim never panics
   claim result == @berth_at(number)
 
-  @read_berth(number)
+  read_berth(@bytes, @header, @layout, number)
 }
 
-inline fn Image.read_berth(self, number: Int) -> bits.Field {
-  proved require 0 <= number < @header.string_count
+inline fn read_berth(bytes: [u8], header: Header, places: Layout, number: Int) -> bits.Field {
+  proved require places == header.layout(), bytes.size == places.size
+  proved require 0 <= number < header.string_count
   claim never panics
-  claim result == @berth_at(number)
+  claim result == berth_field(bytes, header, places, number)
 
-  position_at = @layout.strings_start + number * @layout.string_width
-  berth_at = position_at + 2 * (@layout.position_width + @layout.delta_width)
-  bits.read(@bytes, berth_at, @header.berth_width)
+  position_at = places.strings_start + number * places.string_width
+  berth_at = position_at + 2 * (places.position_width + places.delta_width)
+  bits.read(bytes, berth_at, header.berth_width)
 }
 
 // The key of the square at this place in the sorted list.

@@ -67,6 +67,19 @@ test "the cap holds however large the budget is" {
   expect build(strings, 1 << 40, cap: 100) fails TooLarge { allowed: 100, .. }
 }
 
+test "the strings that are set apart are those with wider berths than the 33rd widest" (seed: Int) {
+  var rng = random.new(seed)
+  shared = all_waters[rng.below(all_waters.size)].draw_gear(rng.below(200), edit rng)
+  drawn = shared.map(gear => gear.berth)
+  berths = each(drawn, drawn.sorted())
+  usual = berths.sorted().reversed().get(32) else 0
+  numbers = List.filled_by(berths.size, i => u32(i)).filter(number => berths[number] > usual)
+
+  image = build(shared.map(gear => gear.string), 1 << 20, berths)
+  expect image.wide_berths == WideBerths { numbers, usual }
+  expect load(image.bytes).wide_berths == image.wide_berths
+}
+
 test "failures explain themselves" {
   too_large = TooLarge { needed: 64, allowed: 50 }
   expect "{too_large}" == "the index needs at least 64 bytes, and may have only 50"
