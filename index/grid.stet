@@ -7,7 +7,7 @@
 part key_proof, touching_proof
 
 import ./geometry { Segment, mix }
-import ./spots { Fraction, Spot, passes_through }
+import ./spots { Fraction, Spot, passes_near, passes_through }
 
 // A key of this many steps just fits in a bit field.
 pub const depth_limit = 28
@@ -16,6 +16,9 @@ pub type Depth = Int where 0 <= it <= depth_limit
 
 // A square of level n has sides of 2^n.
 pub type Level = Int where 0 <= it <= 32
+
+// How far a search looks to each side of a segment, along each axis.
+pub type Margin = Int where 0 <= it < 1 << 32
 
 // The square that covers the harbor. Every recorded string is inside it, and stops short of its
 // north and east edges.
@@ -84,17 +87,17 @@ pub fn Grid.deepest(self) -> Depth { min(@level, depth_limit) }
 pub fn Grid.side(self, square: Square) -> Int { 1 << (@level - square.depth) }
 
 // Whether a segment has any point in a square. A square includes all four of its edges, since two
-// strings can cross between one whole number and the next.
-pub inline fn Grid.touches(self, square: Square, segment: Segment) -> Bool {
+// strings can cross between one whole number and the next. A margin moves each edge outward.
+pub inline fn Grid.touches(self, square: Square, segment: Segment, margin: Margin = 0) -> Bool {
   claim every spot: Spot {
-    if @covers(square, spot) and passes_through(segment, spot) { result }
+    if @covers(square, spot) and passes_near(segment, margin, spot) { result }
   } by {
-    covered_spot_is_reached(self, square, segment, spot)
+    covered_spot_is_reached(self, square, segment, margin, spot)
   }
 
-  side = @side(square)
-  west = @west + square.column * side
-  south = @south + square.row * side
+  west = @west + square.column * @side(square) - margin
+  south = @south + square.row * @side(square) - margin
+  side = @side(square) + 2 * margin
   spans_rows = (segment.south() <= south + side) & (south <= segment.north())
   spans_columns = (segment.west() <= west + side) & (west <= segment.east())
   if not (spans_rows & spans_columns) { return false }

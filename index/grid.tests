@@ -54,6 +54,14 @@ test "a segment touches a square exactly when it has a point inside or on an edg
   }
 }
 
+test "a margin moves each edge of a square outward" {
+  small = Grid { west: 0, south: 0, level: 1 }
+  for segment in every_segment([-4, -2, -1, 0, 4, 5, 7]) {
+    expect small.touches(whole_harbor.quarter(3), segment, margin: 2)
+      == plainly_touches(-1, 4, segment)
+  }
+}
+
 test "the next square starts where this one ends" (route: Route) {
   outer = whole_harbor.quarter(2)
   var square = outer

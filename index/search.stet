@@ -1,15 +1,15 @@
-// Finds the squares that a segment passes through, with no pointers, stack or heap.
+// Finds the squares that a segment passes through or near, with no pointers, stack or heap.
 //
-// The search starts from the four squares of about the segment's own size that cover it, and goes
+// The search starts from the four squares of about the route's own size that cover it, and goes
 // through them and their quarters in key order. So it only moves forward in the sorted list.
 
 part search_proof
 
 import sorted
 import ./geometry { Segment, share_a_point }
-import ./grid { Square, depth_limit, whole_harbor }
+import ./grid { Margin, Square, depth_limit, whole_harbor }
 import ./image { Image }
-import ./spots { Spot, passes_through }
+import ./spots { Spot, passes_near, passes_through }
 
 pub spec fn is_recorded(image: Image, string: Segment) -> Bool {
   any number in 0..image.header.string_count { image.recorded(number) == string }
@@ -39,7 +39,7 @@ pub fn find_crossed(image: Image, segment: Segment) -> Segment? {
   claim if result is none and image.is_complete() { crosses_nothing(image, segment) }
 
   proof crossed_strings_are_met(image, segment)
-  for place in Walk(image, segment) {
+  for place in Walk(image, Route { segment, margin: 0 }) {
     decreases key_limit(image) - _rest.searched_to
     invariant every number in 0..image.header.string_count {
       if image.is_complete() and share_a_point(image.recorded(number), segment) {
@@ -71,7 +71,7 @@ pub inline fn list_crossed(image: Image, segment: Segment) -> List<u32> {
 
   var numbers = List<u32>(), distinct_count: Size = 0
   proof crossed_strings_are_met(image, segment)
-  for place in Walk(image, segment) {
+  for place in Walk(image, Route { segment, margin: 0 }) {
     decreases key_limit(image) - _rest.searched_to
     invariant every number in 0..image.header.string_count {
       if image.is_complete() and share_a_point(image.recorded(number), segment) {
@@ -112,10 +112,13 @@ fn drop_repeats(edit numbers: List<u32>) {
   numbers.dedup()
 }
 
-// Gives the place in the sorted list of each square that a segment passes through.
+// A segment, and all that's within a margin of it along each axis.
+type Route { segment: Segment, margin: Margin }
+
+// Gives the place in the sorted list of each square on a route.
 type Walk {
   image: read Image,
-  segment: Segment,
+  route: Route,
   starts: [Square; 4],
   starts_done: Int,
   square: Square,  // The next to try, which is within the first start that isn't done.
@@ -123,11 +126,11 @@ type Walk {
   searched_to: Int = 0,
 } where 0 <= starts_done <= 4
   claim @image.is_well_formed(), @cursor.is_on(@image), 0 <= @searched_to <= key_limit(@image)
-  claim @starts_done == 4 or are_starts(@starts, @image, @segment)
+  claim @starts_done == 4 or are_starts(@starts, @image, @route)
   claim @starts_done == 4
     or (@square.is_within(@starts[@starts_done]) and @square.depth <= @image.header.totals.depth)
   // Nothing has been skipped, by the walk or by its cursor.
-  claim route_avoids(@image, @segment, @searched_to, @next_key())
+  claim route_avoids(@image, @route, @searched_to, @next_key())
   claim @starts_done == 4
     or @cursor.place < 0
     or @image.key_at(@cursor.place) <= max(@searched_to, @next_key())
@@ -142,24 +145,24 @@ spec fn Walk.work_left(self) -> Int {
   ((4 - @starts_done) << 64) + 32 * keys_left + (depth_limit - @square.depth)
 }
 
-// Whether the string shares a spot with the segment, in a square that's still to come.
+// Whether the string passes through a spot on the route, in a square that's still to come.
 spec fn Walk.will_meet(self, number: Int) -> Bool {
-  meets_from(@image, @segment, number, @searched_to)
+  meets_from(@image, @route, number, @searched_to)
 }
 
-inline fn Walk.new(image: Image, segment: Segment) -> Walk {
+inline fn Walk.new(image: Image, route: Route) -> Walk {
   proved require image.is_well_formed()
-  claim result.image == image, result.segment == segment, result.searched_to == 0
+  claim result.image == image, result.route == route, result.searched_to == 0
 
-  starts = starting_squares(image, segment) else return Walk {
+  starts = starting_squares(image, route) else return Walk {
     image,
-    segment,
+    route,
     starts: [whole_harbor; 4],
     starts_done: 4,
     square: whole_harbor,
   }
 
-  Walk { image, segment, starts, starts_done: 0, square: starts[0] }
+  Walk { image, route, starts, starts_done: 0, square: starts[0] }
 }
 
 Walk is Iterator {
@@ -167,7 +170,7 @@ Walk is Iterator {
     claim never panics
     claim terminates
     claim result is none or @searched_to > old @searched_to
-    claim @image == old @image, @segment == old @segment
+    claim @image == old @image, @route == old @route
     claim if result is some(place) { 0 <= place < @image.header.totals.square_count }
     claim every number in 0..@image.header.string_count {
       if @image.is_complete() and (old self).will_meet(number) {
@@ -178,11 +181,11 @@ Walk is Iterator {
     spec from = @searched_to
     while @starts_done < 4 {
       decreases @work_left()
-      invariant @image == old @image, @segment == old @segment, @searched_to >= from
-      invariant route_avoids(@image, @segment, from, @searched_to)
+      invariant @image == old @image, @route == old @route, @searched_to >= from
+      invariant route_avoids(@image, @route, from, @searched_to)
 
       if @step() {
-        proof if @image.is_complete() { met_here_or_later(@image, @segment, from, @cursor.place) }
+        proof if @image.is_complete() { met_here_or_later(@image, @route, from, @cursor.place) }
         return @cursor.place
       }
     }
@@ -196,13 +199,13 @@ inline fn Walk.step(edit self) -> Bool {
   proved require @starts_done < 4
   claim never panics
   claim @work_left() < (old self).work_left(), @searched_to >= old @searched_to + Int(result)
-  claim @image == old @image, @segment == old @segment
+  claim @image == old @image, @route == old @route
   claim if result {
     @cursor.place >= 0
-      and route_avoids(@image, @segment, old @searched_to, @image.key_at(@cursor.place))
+      and route_avoids(@image, @route, old @searched_to, @image.key_at(@cursor.place))
       and @searched_to == @cursor.end_key
   } else {
-    route_avoids(@image, @segment, old @searched_to, @searched_to)
+    route_avoids(@image, @route, old @searched_to, @searched_to)
   }
 
   depth = @image.header.totals.depth
@@ -210,7 +213,8 @@ inline fn Walk.step(edit self) -> Bool {
   key = square.key(depth)
   end_key = key + square.key_count(depth)
   proof grid.keys_are_in_range(square, depth)
-  is_met = end_key > @searched_to and @image.header.grid.touches(square, @segment)
+  is_met =
+    end_key > @searched_to and @image.header.grid.touches(square, @route.segment, @route.margin)
   if is_met {
     @cursor.advance(@image, key)
     if @cursor.end_key < end_key {
@@ -221,7 +225,7 @@ inline fn Walk.step(edit self) -> Bool {
 
     @searched_to = @cursor.end_key
   } else {
-    proof if end_key > @searched_to { route_avoids_untouched_square(@image, @segment, square) }
+    proof if end_key > @searched_to { route_avoids_untouched_square(@image, @route, square) }
     @searched_to = max(@searched_to, end_key)
   }
 
@@ -229,33 +233,35 @@ inline fn Walk.step(edit self) -> Bool {
     @square = next
   } else {
     @starts_done += 1
-    proof route_skips_between_starts(@starts, @image, @segment, @starts_done)
+    proof route_skips_between_starts(@starts, @image, @route, @starts_done)
     if @starts_done < 4 { @square = @starts[@starts_done] }
   }
 
   is_met
 }
 
-// Squares that cover all of the segment that's on the grid, in key order and perhaps with repeats.
-fn starting_squares(image: Image, segment: Segment) -> [Square; 4]? {
+// Squares that cover all of the route that's on the grid, in key order and perhaps with repeats.
+fn starting_squares(image: Image, route: Route) -> [Square; 4]? {
   claim if result is some(starts) {
-    are_starts(starts, image, segment)
+    are_starts(starts, image, route)
   } else {
-    route_avoids(image, segment, 0, key_limit(image))
+    route_avoids(image, route, 0, key_limit(image))
   }
 
+  Route { segment, margin } = route
   prove every spot: Spot {
-    if passes_through(segment, spot) {
-      segment.west() <= spot.x <= segment.east() and segment.south() <= spot.y <= segment.north()
+    if passes_near(segment, margin, spot) {
+      segment.west() - margin <= spot.x <= segment.east() + margin
+        and segment.south() - margin <= spot.y <= segment.north() + margin
     }
   }
 
   harbor = image.header.grid
   last = (1 << harbor.level) - 1
-  west = max(Int(segment.west()) - harbor.west, 0)
-  east = min(Int(segment.east()) - harbor.west, last)
-  south = max(Int(segment.south()) - harbor.south, 0)
-  north = min(Int(segment.north()) - harbor.south, last)
+  west = max(segment.west() - margin - harbor.west, 0)
+  east = min(segment.east() + margin - harbor.west, last)
+  south = max(segment.south() - margin - harbor.south, 0)
+  north = min(segment.north() + margin - harbor.south, last)
   if west > east or south > north { return none }
 
   extent = max(east - west, north - south)
@@ -267,7 +273,7 @@ fn starting_squares(image: Image, segment: Segment) -> [Square; 4]? {
   northeast = Square(u32(east >> level), u32(north >> level), depth)
   southeast = Square(northeast.column, southwest.row, depth)
   northwest = Square(southwest.column, northeast.row, depth)
-  proof corners_are_starts(image, segment, [southwest, southeast, northwest, northeast])
+  proof corners_are_starts(image, route, [southwest, southeast, northwest, northeast])
   if southeast.key(depth) < northwest.key(depth) {
     [southwest, southeast, northwest, northeast]
   } else {

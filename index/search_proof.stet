@@ -1,14 +1,14 @@
-// Why a walk comes to every square that its segment passes through.
+// Why a walk comes to every square on its route.
 
 part of search
 
 // The spots that a search has to look at.
-spec fn is_on_route(image: Image, segment: Segment, spot: Spot) -> Bool {
-  passes_through(segment, spot) and image.header.grid.has_spot(spot)
+spec fn is_on_route(image: Image, route: Route, spot: Spot) -> Bool {
+  passes_near(route.segment, route.margin, spot) and image.header.grid.has_spot(spot)
 }
 
 // The starts are in key order, and between them have the key of every spot on the route.
-spec fn are_starts(starts: [Square; 4], image: Image, segment: Segment) -> Bool {
+spec fn are_starts(starts: [Square; 4], image: Image, route: Route) -> Bool {
   opaque
 
   depth = image.header.totals.depth
@@ -18,60 +18,55 @@ spec fn are_starts(starts: [Square; 4], image: Image, segment: Segment) -> Bool 
         and starts[i - 1].end_key(depth) <= starts[i].end_key(depth)
     })
     and every spot: Spot {
-      if is_on_route(image, segment, spot) {
+      if is_on_route(image, route, spot) {
         any start in starts { start.has_key(image.key_of(spot), depth) }
       }
     }
 }
 
 // Whether no spot on the route has a key in from..to.
-spec fn route_avoids(image: Image, segment: Segment, from: Int, to: Int) -> Bool {
+spec fn route_avoids(image: Image, route: Route, from: Int, to: Int) -> Bool {
   every spot: Spot {
-    if is_on_route(image, segment, spot) { not (from <= image.key_of(spot) < to) }
+    if is_on_route(image, route, spot) { not (from <= image.key_of(spot) < to) }
   }
 }
 
 spec fn key_limit(image: Image) -> Int { 1 << (2 * image.header.totals.depth) }
 
 // The route has nothing in the gap that follows a start.
-proof fn route_skips_between_starts(
-  starts: [Square; 4],
-  image: Image,
-  segment: Segment,
-  done: Int,
-) {
-  require are_starts(starts, image, segment), 0 <= done <= 4
+proof fn route_skips_between_starts(starts: [Square; 4], image: Image, route: Route, done: Int) {
+  require are_starts(starts, image, route), 0 <= done <= 4
 
   spec depth = image.header.totals.depth
   spec from = if done > 0 { starts[done - 1].end_key(depth) } else { 0 }
   spec to = if done < 4 { starts[done].first_key(depth) } else { key_limit(image) }
-  claim route_avoids(image, segment, from, to)
+  claim route_avoids(image, route, from, to)
   claim every start in starts { start.depth <= depth }
 }
 
-proof fn route_avoids_untouched_square(image: Image, segment: Segment, square: Square) {
+proof fn route_avoids_untouched_square(image: Image, route: Route, square: Square) {
   spec depth = image.header.totals.depth
 
   require square.depth <= depth
   require every spot: Spot {
-    not (image.header.grid.covers(square, spot) and passes_through(segment, spot))
+    not (image.header.grid.covers(square, spot) and passes_near(route.segment, route.margin, spot))
   }
 
-  claim route_avoids(image, segment, square.first_key(depth), square.end_key(depth))
+  claim route_avoids(image, route, square.first_key(depth), square.end_key(depth))
 
   prove every spot: Spot {
-    if is_on_route(image, segment, spot) { not square.has_key(image.key_of(spot), depth) }
+    if is_on_route(image, route, spot) { not square.has_key(image.key_of(spot), depth) }
   } by {
     grid.has_the_keys_that_it_covers(image.header.grid, square, spot, depth)
   }
 }
 
-// Whether the string shares a spot with the segment, at this key or a later one.
-spec fn meets_from(image: Image, segment: Segment, number: Int, key: Int) -> Bool {
+// Whether the string passes through a spot on the route, at this key or a later one.
+spec fn meets_from(image: Image, route: Route, number: Int, key: Int) -> Bool {
   opaque
 
   any spot: Spot {
-    is_on_route(image, segment, spot)
+    is_on_route(image, route, spot)
       and passes_through(image.recorded(number), spot)
       and key <= image.key_of(spot) < key_limit(image)
   }
@@ -80,7 +75,9 @@ spec fn meets_from(image: Image, segment: Segment, number: Int, key: Int) -> Boo
 proof fn crossed_strings_are_met(image: Image, segment: Segment) {
   require image.is_well_formed()
   claim every number in 0..image.header.string_count {
-    if share_a_point(image.recorded(number), segment) { meets_from(image, segment, number, 0) }
+    if share_a_point(image.recorded(number), segment) {
+      meets_from(image, Route { segment, margin: 0 }, number, 0)
+    }
   } by {
     string = image.recorded(number)
     spots.crossing_is_in_a_spot(string, segment)
@@ -88,7 +85,7 @@ proof fn crossed_strings_are_met(image: Image, segment: Segment) {
 
     prove every spot: Spot {
       if passes_through(string, spot) and passes_through(segment, spot) {
-        meets_from(image, segment, number, 0)
+        meets_from(image, Route { segment, margin: 0 }, number, 0)
       }
     } by {
       spots.stays_in_its_box(string, spot)
@@ -100,13 +97,12 @@ proof fn crossed_strings_are_met(image: Image, segment: Segment) {
 }
 
 // A string that's met from one key on is in the next square on the route, or else is met after it.
-proof fn met_here_or_later(image: Image, segment: Segment, from: Int, place: Int) {
+proof fn met_here_or_later(image: Image, route: Route, from: Int, place: Int) {
   require image.is_complete(), 0 <= place < image.header.totals.square_count
-  require route_avoids(image, segment, from, image.key_at(place))
+  require route_avoids(image, route, from, image.key_at(place))
   claim every number in 0..image.header.string_count {
-    if meets_from(image, segment, number, from) {
-      image.list_at(place).has(number)
-        or meets_from(image, segment, number, image.key_at(place + 1))
+    if meets_from(image, route, number, from) {
+      image.list_at(place).has(number) or meets_from(image, route, number, image.key_at(place + 1))
     }
   }
 }
@@ -132,7 +128,7 @@ proof fn spans_two_columns(low: Int, high: Int, level: Int) {
 }
 
 // The corners are southwest, southeast, northwest and northeast.
-proof fn corners_are_starts(image: Image, segment: Segment, corners: [Square; 4]) {
+proof fn corners_are_starts(image: Image, route: Route, corners: [Square; 4]) {
   spec depth = image.header.totals.depth
 
   require every corner in corners {
@@ -142,15 +138,15 @@ proof fn corners_are_starts(image: Image, segment: Segment, corners: [Square; 4]
   }
 
   require every spot: Spot {
-    if is_on_route(image, segment, spot) {
+    if is_on_route(image, route, spot) {
       any corner in corners { image.header.grid.covers(corner, spot) }
     }
   }
 
   claim if corners[1].path() < corners[2].path() {
-    are_starts(corners, image, segment)
+    are_starts(corners, image, route)
   } else {
-    are_starts([corners[0], corners[2], corners[1], corners[3]], image, segment)
+    are_starts([corners[0], corners[2], corners[1], corners[3]], image, route)
   }
 
   // At one depth, the order of paths is the order of keys.

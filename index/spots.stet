@@ -27,6 +27,19 @@ pub spec fn is_in_spot(segment: Segment, at: Fraction, spot: Spot) -> Bool {
     and spot.y * at.whole <= y < (spot.y + 1) * at.whole
 }
 
+// Whether the segment passes through a spot that's at most `margin` from this one along each axis.
+pub spec fn passes_near(segment: Segment, margin: Int, spot: Spot) -> Bool {
+  opaque
+
+  any passed: Spot {
+    passes_through(segment, passed) and are_near(passed, spot, margin)
+  }
+}
+
+pub spec fn are_near(a: Spot, b: Spot, margin: Int) -> Bool {
+  -margin <= a.x - b.x <= margin and -margin <= a.y - b.y <= margin
+}
+
 pub proof fn passes_through_its_start(segment: Segment) {
   spec start = Spot { x: segment.start.x, y: segment.start.y }
   claim passes_through(segment, start)

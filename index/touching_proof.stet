@@ -19,15 +19,36 @@ spec fn reaches_square(segment: Segment, west: Int, south: Int, side: Int) -> Bo
       <= (segment.dx().abs() + segment.dy().abs()) * side
 }
 
-proof fn covered_spot_is_reached(grid: Grid, square: Square, segment: Segment, spot: Spot) {
-  require grid.covers(square, spot), passes_through(segment, spot)
+proof fn covered_spot_is_reached(
+  grid: Grid,
+  square: Square,
+  segment: Segment,
+  margin: Margin,
+  spot: Spot,
+) {
+  require grid.covers(square, spot), passes_near(segment, margin, spot)
 
   spec side = 1 << (grid.level - square.depth)
   spec west = grid.west + square.column * side
   spec south = grid.south + square.row * side
-  claim reaches_square(segment, west, south, side)
+  claim reaches_square(segment, west - margin, south - margin, side + 2 * margin)
 
   prove west <= spot.x < west + side, south <= spot.y < south + side
+  prove every passed: Spot {
+    if passes_through(segment, passed) and spots.are_near(passed, spot, margin) {
+      reaches_square(segment, west - margin, south - margin, side + 2 * margin)
+    }
+  } by {
+    inner_spot_is_reached(segment, passed, west - margin, south - margin, side + 2 * margin)
+  }
+}
+
+proof fn inner_spot_is_reached(segment: Segment, spot: Spot, west: Int, south: Int, side: Int) {
+  require passes_through(segment, spot),
+    west <= spot.x < west + side,
+    south <= spot.y < south + side
+  claim reaches_square(segment, west, south, side)
+
   prove every at: Fraction {
     if spots.is_in_spot(segment, at, spot) { reaches_square(segment, west, south, side) }
   } by {
