@@ -141,7 +141,7 @@ pub fn Chart.crossings(self, proposed: Segment) -> List<u32> {
 
   // The search's own sort has no proof of its order. This one has, and takes no memory for a list
   // that's in order already.
-  var numbers = search.list_crossed(@image, proposed)
+  var numbers = search.list_blockers(@image, proposed, :cross_nothing)
   numbers.sort()
   numbers.dedup()
   numbers
@@ -159,7 +159,7 @@ pub fn Chart.is_clear(self, proposed: Segment) -> Bool {
   claim if @crosses_nothing(proposed) { result }
   claim if result and @is_complete() { @crosses_nothing(proposed) }
 
-  search.find_crossed(@image, proposed) is none
+  search.find_blocker(@image, proposed, :cross_nothing) is none
 }
 
 // The nearest clear place for the proposed string, or none if every shift that's tried is blocked.
@@ -184,7 +184,7 @@ pub fn Chart.find_clear_shift(self, proposed: Segment, step: Step, max_distance:
     }
   }
 
-  shifts.find_clear(@image, proposed, step, max_distance)
+  shifts.find_clear(@image, proposed, :cross_nothing, step, max_distance)
 }
 
 // Both ends have moved by the same amount, so the string has kept its heading and its length.

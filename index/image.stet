@@ -383,6 +383,16 @@ pub inline fn Image.berth(self, number: Int) -> Berth {
   read_berth(@bytes, @header, @layout, number)
 }
 
+pub inline fn Image.gear(self, number: Int) -> Gear {
+  proved require @strings_are_on_the_grid(),
+    @berths_are_in_range(),
+    0 <= number < @header.string_count
+  claim never panics
+  claim result == @gear_at(number)
+
+  Gear { string: @string(number), berth: @berth(number) }
+}
+
 inline fn read_berth(bytes: [u8], header: Header, places: Layout, number: Int) -> bits.Field {
   proved require places == header.layout(), bytes.size == places.size
   proved require 0 <= number < header.string_count

@@ -6,50 +6,92 @@
 part search_proof
 
 import sorted
+import ./berths { Berth, Gear, are_too_close }
 import ./geometry { Segment, share_a_point }
 import ./grid { Margin, Square, depth_limit, whole_harbor }
 import ./image { Image }
 import ./spots { Spot, passes_near, passes_through }
 
-pub spec fn is_recorded(image: Image, string: Segment) -> Bool {
-  any number in 0..image.header.string_count { image.recorded(number) == string }
-}
+// What a proposed string has to do. A recorded string that stops it from doing so is a blocker.
+pub type Rule = cross_nothing | keep_berth(Berth)
 
-// Whether the segment crosses no recorded string.
-pub spec fn crosses_nothing(image: Image, segment: Segment) -> Bool {
-  every number in 0..image.header.string_count {
-    not share_a_point(image.recorded(number), segment)
+pub spec fn blocks(recorded: Gear, segment: Segment, rule: Rule) -> Bool {
+  match rule {
+    :cross_nothing => share_a_point(recorded.string, segment)
+    :keep_berth(berth) => are_too_close(recorded, Gear { string: segment, berth })
   }
 }
 
-// Whether each of these is the number of a string that the segment crosses.
-pub spec fn are_crossed(image: Image, segment: Segment, numbers: [u32]) -> Bool {
+pub inline fn is_blocker(recorded: Gear, segment: Segment, rule: Rule) -> Bool {
+  claim result == blocks(recorded, segment, rule)
+
+  match rule {
+    :cross_nothing => recorded.string.crosses(segment)
+    :keep_berth(berth) => recorded.is_too_close(Gear { string: segment, berth })
+  }
+}
+
+// Reading a berth that the rule ignores would slow a search by up to a tenth.
+inline fn is_blocker_at(image: Image, number: Int, segment: Segment, rule: Rule) -> Bool {
+  proved require image.is_well_formed(), 0 <= number < image.header.string_count
+  claim result == blocks(image.gear_at(number), segment, rule)
+
+  berth = if rule is :cross_nothing { 0 } else { image.berth(number) }
+  is_blocker(Gear { string: image.string(number), berth }, segment, rule)
+}
+
+pub spec fn is_recorded(image: Image, gear: Gear) -> Bool {
+  any number in 0..image.header.string_count { image.gear_at(number) == gear }
+}
+
+// Whether no recorded string blocks the segment.
+pub spec fn is_unblocked(image: Image, segment: Segment, rule: Rule) -> Bool {
+  every number in 0..image.header.string_count { not blocks(image.gear_at(number), segment, rule) }
+}
+
+// Whether each of these is the number of a string that blocks the segment.
+pub spec fn are_blockers(image: Image, segment: Segment, rule: Rule, numbers: [u32]) -> Bool {
   every number in numbers {
-    number < image.header.string_count and share_a_point(image.recorded(number), segment)
+    number < image.header.string_count and blocks(image.gear_at(number), segment, rule)
   }
 }
 
-// One of the strings that the segment crosses, if there are any.
-pub fn find_crossed(image: Image, segment: Segment) -> Segment? {
+// Every blocker is in a square on this route, or else is one of those that are set apart.
+inline fn route_for(image: Image, segment: Segment, rule: Rule) -> Route {
+  match rule {
+    :cross_nothing => Route { segment, margin: 0 }
+    :keep_berth(berth) => Route { segment, margin: berth + image.wide_berths.usual }
+  }
+}
+
+inline fn set_apart(image: Image, rule: Rule) -> [u32] {
+  match rule {
+    :cross_nothing => []
+    :keep_berth(_) => image.wide_berths.numbers
+  }
+}
+
+// One of the strings that block the segment, if there are any.
+pub inline fn find_blocker(image: Image, segment: Segment, rule: Rule) -> Gear? {
   proved require image.is_well_formed()
-  claim if result is some(string) {
-    is_recorded(image, string) and share_a_point(string, segment)
+  claim if result is some(gear) { is_recorded(image, gear) and blocks(gear, segment, rule) }
+  claim if result is none and image.is_complete() { is_unblocked(image, segment, rule) }
+
+  for number in set_apart(image, rule) {
+    if is_blocker_at(image, number, segment, rule) { return image.gear(number) }
   }
 
-  claim if result is none and image.is_complete() { crosses_nothing(image, segment) }
-
-  proof crossed_strings_are_met(image, segment)
-  for place in Walk(image, Route { segment, margin: 0 }) {
+  proof blockers_are_met(image, segment, rule)
+  for place in Walk(image, route_for(image, segment, rule)) {
     decreases key_limit(image) - _rest.searched_to
     invariant every number in 0..image.header.string_count {
-      if image.is_complete() and share_a_point(image.recorded(number), segment) {
+      if image.is_complete() and blocks(image.gear_at(number), segment, rule) {
         _rest.will_meet(number)
       }
     }
 
     for number in image.listed(place) {
-      string = image.string(number)
-      if string.crosses(segment) { return string }
+      if is_blocker_at(image, number, segment, rule) { return image.gear(number) }
     }
   }
 
@@ -59,37 +101,41 @@ pub fn find_crossed(image: Image, segment: Segment) -> Segment? {
 // A list of up to this many numbers is too short for its repeats to matter.
 const few = 32
 
-// The numbers of the strings that the segment crosses.
-pub inline fn list_crossed(image: Image, segment: Segment) -> List<u32> {
+// The numbers of the strings that block the segment.
+pub inline fn list_blockers(image: Image, segment: Segment, rule: Rule) -> List<u32> {
   proved require image.is_well_formed()
-  claim are_crossed(image, segment, result)
+  claim are_blockers(image, segment, rule, result)
   claim every number in 0..image.header.string_count {
-    if image.is_complete() and share_a_point(image.recorded(number), segment) {
+    if image.is_complete() and blocks(image.gear_at(number), segment, rule) {
       result.has(u32(number))
     }
   }
 
   var numbers = List<u32>(), distinct_count: Size = 0
-  proof crossed_strings_are_met(image, segment)
-  for place in Walk(image, Route { segment, margin: 0 }) {
+  for number in set_apart(image, rule) {
+    if is_blocker_at(image, number, segment, rule) { numbers.push(number) }
+  }
+
+  proof blockers_are_met(image, segment, rule)
+  for place in Walk(image, route_for(image, segment, rule)) {
     decreases key_limit(image) - _rest.searched_to
     invariant every number in 0..image.header.string_count {
-      if image.is_complete() and share_a_point(image.recorded(number), segment) {
+      if image.is_complete() and blocks(image.gear_at(number), segment, rule) {
         numbers.has(u32(number)) or _rest.will_meet(number)
       }
     }
 
     spec earlier = numbers
     for number in image.listed(place) {
-      invariant are_crossed(image, segment, numbers), earlier.is_prefix_of(numbers)
+      invariant are_blockers(image, segment, rule, numbers), earlier.is_prefix_of(numbers)
       invariant every left in _rest.remaining() { 0 <= left < image.header.string_count }
       invariant every listed in image.list_at(place) {
-        if share_a_point(image.recorded(listed), segment) {
+        if blocks(image.gear_at(listed), segment, rule) {
           numbers.has(u32(listed)) or _rest.remaining().has(listed)
         }
       }
 
-      if image.string(number).crosses(segment) { numbers.push(u32(number)) }
+      if is_blocker_at(image, number, segment, rule) { numbers.push(u32(number)) }
     }
 
     // A long string is found again in each square, so repeats could far outgrow the answer.

@@ -72,26 +72,13 @@ spec fn meets_from(image: Image, route: Route, number: Int, key: Int) -> Bool {
   }
 }
 
-proof fn crossed_strings_are_met(image: Image, segment: Segment) {
+proof fn blockers_are_met(image: Image, segment: Segment, rule: Rule) {
   require image.is_well_formed()
-  claim every number in 0..image.header.string_count {
-    if share_a_point(image.recorded(number), segment) {
-      meets_from(image, Route { segment, margin: 0 }, number, 0)
-    }
-  } by {
-    string = image.recorded(number)
-    spots.crossing_is_in_a_spot(string, segment)
-    prove image.header.grid.holds(string)
 
-    prove every spot: Spot {
-      if passes_through(string, spot) and passes_through(segment, spot) {
-        meets_from(image, Route { segment, margin: 0 }, number, 0)
-      }
-    } by {
-      spots.stays_in_its_box(string, spot)
-      grid.has_the_keys_that_it_covers(
-        image.header.grid, whole_harbor, spot, image.header.totals.depth,
-      )
+  spec route = route_for(image, segment, rule)
+  claim every number in 0..image.header.string_count {
+    if blocks(image.gear_at(number), segment, rule) {
+      set_apart(image, rule).has(u32(number)) or meets_from(image, route, number, 0)
     }
   }
 }

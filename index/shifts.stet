@@ -2,9 +2,10 @@
 
 part shifts_proof
 
+import ./berths { Gear }
 import ./geometry { Delta, Segment }
 import ./image { Image }
-import ./search
+import ./search { Rule }
 
 pub type Step = u32 where it >= 1
 
@@ -29,13 +30,20 @@ pub spec fn is_tried_before(a: Int, b: Int) -> Bool {
   a.abs() < b.abs() or (a.abs() == b.abs() and a > b)
 }
 
-spec fn is_free(image: Image, proposed: Segment, distance: Int) -> Bool {
+spec fn is_free(image: Image, proposed: Segment, rule: Rule, distance: Int) -> Bool {
   opaque
 
-  shifted(proposed, distance) is some(string) and search.crosses_nothing(image, string)
+  shifted(proposed, distance) is some(string) and search.is_unblocked(image, string, rule)
 }
 
-pub fn find_clear(image: Image, proposed: Segment, step: Step, max_distance: u32) -> Shift? {
+// This and its search are inlined, so that each rule gets code of its own.
+pub inline fn find_clear(
+  image: Image,
+  proposed: Segment,
+  rule: Rule,
+  step: Step,
+  max_distance: u32,
+) -> Shift? {
   spec most = Int(max_distance / step)
 
   proved require image.is_well_formed()
@@ -45,35 +53,35 @@ pub fn find_clear(image: Image, proposed: Segment, step: Step, max_distance: u32
   }
 
   claim if result is some(shift) and image.is_complete() {
-    search.crosses_nothing(image, shift.string)
+    search.is_unblocked(image, shift.string, rule)
   }
 
   claim every steps in -most..=most {
-    if is_free(image, proposed, steps * step) {
+    if is_free(image, proposed, rule, steps * step) {
       result is some(shift) and not is_tried_before(steps * step, shift.distance)
     }
   }
 
-  var starboard_blocker = search.find_crossed(image, proposed)
+  var starboard_blocker = search.find_blocker(image, proposed, rule)
     else return Shift { distance: 0, string: proposed }
 
   var port_blocker = copy starboard_blocker
   direction = starboard_of(proposed)
   for count in 1..=Int(max_distance / step) {
-    // A blocker is always a recorded string, so a shift that crosses one really is blocked.
+    // A blocker is always a recorded string, so a shift that it rules out really is blocked.
     invariant search.is_recorded(image, starboard_blocker), search.is_recorded(image, port_blocker)
-    invariant every steps in 1 - count..count { not is_free(image, proposed, steps * step) }
+    invariant every steps in 1 - count..count { not is_free(image, proposed, rule, steps * step) }
 
     distance = count * step
     dx = part_of(u32(distance), direction.x)
     dy = part_of(u32(distance), direction.y)
     to_starboard = moved(proposed, dx, dy)
-    if to_starboard is some(string) and is_clear(image, string, edit starboard_blocker) {
+    if to_starboard is some(string) and is_clear(image, string, rule, edit starboard_blocker) {
       return Shift { distance, string }
     }
 
     to_port = moved(proposed, -dx, -dy)
-    if to_port is some(string) and is_clear(image, string, edit port_blocker) {
+    if to_port is some(string) and is_clear(image, string, rule, edit port_blocker) {
       return Shift { distance: -distance, string }
     }
 
@@ -93,14 +101,14 @@ pub fn find_clear(image: Image, proposed: Segment, step: Step, max_distance: u32
 }
 
 // What blocked the last shift on a side usually blocks the next, so it's tried before any search.
-fn is_clear(image: Image, string: Segment, edit blocker: Segment) -> Bool {
+inline fn is_clear(image: Image, string: Segment, rule: Rule, edit blocker: Gear) -> Bool {
   proved require image.is_well_formed(), search.is_recorded(image, blocker)
   claim search.is_recorded(image, blocker)
-  claim if search.crosses_nothing(image, string) { result }
-  claim if result and image.is_complete() { search.crosses_nothing(image, string) }
+  claim if search.is_unblocked(image, string, rule) { result }
+  claim if result and image.is_complete() { search.is_unblocked(image, string, rule) }
 
-  if blocker.crosses(string) { return false }
-  blocker = search.find_crossed(image, string) else return true
+  if search.is_blocker(blocker, string, rule) { return false }
+  blocker = search.find_blocker(image, string, rule) else return true
   false
 }
 
