@@ -6,7 +6,8 @@
 
 pub module
 
-import ./index/berths
+import sorted
+import ./index/berths { are_too_close, gap_between, is_gap }
 import ./index/geometry { share_a_point }
 import ./index/image { Image, is_damaged_copy }
 import ./index/search
@@ -139,9 +140,24 @@ pub fn Chart.crossings(self, proposed: Segment) -> List<u32> {
     if @is_complete() and share_a_point(string, proposed) { result.has(u32(number)) }
   }
 
+  @blockers(proposed, :cross_nothing)
+}
+
+inline fn Chart.blockers(self, proposed: Segment, rule: search.Rule) -> List<u32> {
+  claim every j in 0..result.size {
+    every i in 0..j { result[i] < result[j] }
+  }
+
+  claim search.are_blockers(@image, proposed, rule, result)
+  claim every number in 0..@image.header.string_count {
+    if @is_complete() and search.blocks(@image.gear_at(number), proposed, rule) {
+      result.has(u32(number))
+    }
+  }
+
   // The search's own sort has no proof of its order. This one has, and takes no memory for a list
   // that's in order already.
-  var numbers = search.list_blockers(@image, proposed, :cross_nothing)
+  var numbers = search.list_blockers(@image, proposed, rule)
   numbers.sort()
   numbers.dedup()
   numbers
@@ -185,6 +201,73 @@ pub fn Chart.find_clear_shift(self, proposed: Segment, step: Step, max_distance:
   }
 
   shifts.find_clear(@image, proposed, :cross_nothing, step, max_distance)
+}
+
+// A recorded string that the proposed one is too close to. The gap is the least distance between
+// them, rounded down, with no berth taken off.
+pub data Neighbor { number: u32, gap: Int, crosses: Bool }
+
+// Those that cross come first, then the smaller gap, then the lower number.
+pub spec fn is_reported_before(a: Neighbor, b: Neighbor) -> Bool {
+  if a.crosses != b.crosses {
+    a.crosses
+  } else if a.gap != b.gap {
+    a.gap < b.gap
+  } else {
+    a.number < b.number
+  }
+}
+
+// The strings that the proposed one would be too close to, if it had this berth.
+pub fn Chart.too_close(self, proposed: Segment, berth: Berth) -> List<Neighbor> {
+  spec mine = Gear { string: proposed, berth }
+
+  claim never panics
+  claim terminates
+  claim every i in 1..result.size { is_reported_before(result[i - 1], result[i]) }
+  claim every j in 0..result.size {
+    every i in 0..j { result[i].number != result[j].number }
+  }
+
+  claim every neighbor in result {
+    neighbor.number < @gear().size
+      and are_too_close(@gear()[neighbor.number], mine)
+      and is_gap(@gear()[neighbor.number].string, proposed, neighbor.gap)
+      and neighbor.crosses == share_a_point(@gear()[neighbor.number].string, proposed)
+  }
+
+  claim every number, theirs in @gear() {
+    if @is_complete() and are_too_close(theirs, mine) {
+      any neighbor in result { neighbor.number == number }
+    }
+  }
+
+  var neighbors = @blockers(proposed, :keep_berth(berth)).map(number => {
+    theirs = @image.gear(number)
+    gap = gap_between(theirs, Gear { string: proposed, berth })
+    Neighbor { number, gap, crosses: theirs.string.crosses(proposed) }
+  })
+
+  sorted.sort_unstable(
+    edit neighbors,
+    (a, b) => (not a.crosses, a.gap, a.number) < (not b.crosses, b.gap, b.number),
+  )
+  neighbors
+}
+
+pub spec fn Chart.is_too_close_to_nothing(self, segment: Segment, berth: Berth) -> Bool {
+  every theirs in @gear() { not are_too_close(theirs, Gear { string: segment, berth }) }
+}
+
+// Whether `too_close` would report nothing. This stops at the first string that's too close.
+pub fn Chart.keeps_berth(self, proposed: Segment, berth: Berth) -> Bool {
+  claim never panics
+  claim terminates
+  claim never allocates
+  claim if @is_too_close_to_nothing(proposed, berth) { result }
+  claim if result and @is_complete() { @is_too_close_to_nothing(proposed, berth) }
+
+  search.find_blocker(@image, proposed, :keep_berth(berth)) is none
 }
 
 // Both ends have moved by the same amount, so the string has kept its heading and its length.

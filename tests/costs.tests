@@ -1,5 +1,5 @@
 // What a chart costs when long strings share their squares with many short ones.
-import harborlines { Segment, build }
+import harborlines { Gear, Segment, build, build_with_berths }
 import random
 import sim
 import ./plain
@@ -43,6 +43,22 @@ fn expect_memory_to_follow_answers(seed: Int) {
       // This counts the blocks that a growing list has given back, which double the total.
       allocated = sim.bytes_allocated(() => { _ = chart.crossings(proposed) })
       expect allocated <= 48 * expected.size + 1024
+    }
+  }
+}
+
+test "too_close needs memory for what it reports, however wide the berths are" (seed: Int) {
+  var rng = random.new(seed)
+  waters = all_waters[rng.below(all_waters.size)]
+  in_channel =
+    draw_channel(400, edit rng).map(string => Gear { string, berth: waters.draw_berth(edit rng) })
+  for shared in [in_channel, waters.draw_gear(400, edit rng)] {
+    chart = build_with_berths(shared, no_limit)
+    for mine in shared[..4] {
+      count = plain.too_close(shared, mine).size
+      expect chart.too_close(mine.string, mine.berth).size == count
+      allocated = sim.bytes_allocated(() => { _ = chart.too_close(mine.string, mine.berth) })
+      expect allocated <= 72 * count + 1024
     }
   }
 }

@@ -31,7 +31,7 @@ fn with_new_checksum(take bytes: List<u8>) -> List<u8> {
   bytes
 }
 
-// Returns whether the bytes were accepted. If so, no query may panic, report a false crossing or
+// Returns whether the bytes were accepted. If so, no query may panic, report a string falsely or
 // disagree with another.
 fn try_queries(take bytes: List<u8>) -> Bool {
   chart = load(bytes) catch _ { return false }
@@ -43,6 +43,14 @@ fn try_queries(take bytes: List<u8>) -> Bool {
     expect chart.is_clear(proposed) == crossed.is_empty()
     if chart.find_clear_shift(proposed, step: 3, max_distance: 6) is some(shift) {
       expect chart.is_clear(shift.string)
+    }
+
+    neighbors = chart.too_close(proposed, berth: 2)
+    expect chart.keeps_berth(proposed, berth: 2) == neighbors.is_empty()
+    for neighbor in neighbors {
+      berth = chart.berth(neighbor.number) else panic("it's reported")
+      theirs = Gear { string: strings[neighbor.number], berth }
+      expect plain.are_too_close(theirs, Gear { string: proposed, berth: 2 })
     }
   }
 

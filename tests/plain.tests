@@ -11,6 +11,21 @@ pub fn crossings(strings: [Segment], proposed: Segment) -> List<u32> {
   numbers
 }
 
+// The number, the gap and whether it crosses, of each string that's too close, in order.
+pub fn too_close(shared: [Gear], mine: Gear) -> List<(Int, Int, Bool)> {
+  var crossed = List<(Int, Int, Bool)>(), missed = List<(Int, Int, Bool)>()
+  for number, theirs in shared {
+    if share_a_point(theirs.string, mine.string) {
+      crossed.push((number, 0, true))
+    } else if are_too_close(theirs, mine) {
+      missed.push((number, gap(theirs.string, mine.string), false))
+    }
+  }
+
+  // This sort is stable, so equal gaps stay in order of their numbers.
+  crossed + missed.sorted_by(each => each.1)
+}
+
 // The segment moved to its right, or to its left if the distance is negative. This uses no floats.
 pub fn shifted(segment: Segment, distance: Int) -> Segment? {
   along = if segment.start == segment.end {
