@@ -270,6 +270,38 @@ pub fn Chart.keeps_berth(self, proposed: Segment, berth: Berth) -> Bool {
   search.find_blocker(@image, proposed, :keep_berth(berth)) is none
 }
 
+// The nearest place where the proposed string keeps its berth, or none. It tries the same shifts as
+// `find_clear_shift`, in the same order. The berth may reach outside the range of coordinates.
+pub fn Chart.find_shift_with_berth(
+  self,
+  proposed: Segment,
+  berth: Berth,
+  step: Step,
+  max_distance: u32,
+) -> Shift? {
+  claim never panics
+  claim terminates
+  claim never allocates
+  claim if result is some(shift) { is_parallel_copy(shift.string, proposed) }
+  claim if result is some(shift) { -Int(max_distance) <= shift.distance <= max_distance }
+  claim if result is some(shift) and @is_complete() {
+    @is_too_close_to_nothing(shift.string, berth)
+  }
+
+  // It's one of the shifts that are to be tried, and none that keeps the berth comes before it.
+  claim if result is some(shift) {
+    shift.distance % step == 0 and shifted(proposed, shift.distance) == shift.string
+  }
+
+  claim every steps in -Int(max_distance / step)..=Int(max_distance / step) {
+    if shifted(proposed, steps * step) is some(string) and @is_too_close_to_nothing(string, berth) {
+      result is some(shift) and not is_tried_before(steps * step, shift.distance)
+    }
+  }
+
+  shifts.find_clear(@image, proposed, :keep_berth(berth), step, max_distance)
+}
+
 // Both ends have moved by the same amount, so the string has kept its heading and its length.
 pub spec fn is_parallel_copy(moved: Segment, original: Segment) -> Bool {
   Int(moved.start.x) - original.start.x == Int(moved.end.x) - original.end.x

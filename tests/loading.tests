@@ -45,6 +45,10 @@ fn try_queries(take bytes: List<u8>) -> Bool {
       expect chart.is_clear(shift.string)
     }
 
+    if chart.find_shift_with_berth(proposed, berth: 2, step: 3, max_distance: 6) is some(shift) {
+      expect chart.keeps_berth(shift.string, berth: 2)
+    }
+
     neighbors = chart.too_close(proposed, berth: 2)
     expect chart.keeps_berth(proposed, berth: 2) == neighbors.is_empty()
     for neighbor in neighbors {
@@ -98,6 +102,7 @@ test "a chart that was saved before there were berths loads, and is still built 
   ) else panic("it's hex")
   chart = load(saved)
   expect chart.berth(0) == 0 and chart.berth(1) == 0
+  expect chart.find_shift_with_berth(Segment(90, -10, 90, 50), 5, 5, 50)?.distance == 20
 
   shared = [Gear { string: Segment(0, 0, 100, 0) }, Gear { string: Segment(0, 20, 100, 20) }]
   expect build_with_berths(shared, 52).bytes() == saved

@@ -1,4 +1,4 @@
-import harborlines { Segment, Shift, Step, build }
+import harborlines { Gear, Segment, Shift, Step, build, build_with_berths }
 import random
 import ./plain
 import ./samples { Waters, all_waters, highest, lowest }
@@ -113,5 +113,69 @@ test "a shift of any size is at right angles, and within half a unit along each 
       < 0.50001
     expect (F64(shift.string.start.y - proposed.start.y) + F64(step) * bearing.sin()).abs()
       < 0.50001
+  }
+}
+
+test "a wider berth, mine or theirs, takes a longer shift" {
+  proposed = Segment(90, -10, 90, 50)
+  southern = Gear { string: Segment(0, 0, 100, 0) }
+  northern = Gear { string: Segment(0, 20, 100, 20) }
+  narrow = build_with_berths([southern, northern], 1 << 20)
+  expect narrow.find_shift_with_berth(proposed, 0, 5, 50)?.distance == 15
+  expect narrow.find_shift_with_berth(proposed, 5, 5, 50)
+    == Shift { distance: 20, string: Segment(110, -10, 110, 50) }
+
+  wide = build_with_berths([southern, Gear { ..northern, berth: 10 }], 1 << 20)
+  expect wide.find_shift_with_berth(proposed, 5, 5, 50)
+    == Shift { distance: 30, string: Segment(120, -10, 120, 50) }
+  expect wide.find_shift_with_berth(proposed, 5, 5, 25) is none
+  expect wide.find_clear_shift(proposed, 5, 50)?.distance == 15
+}
+
+test "it's the rounded string that has to keep its berth" {
+  diagonal = Segment(0, 0, 100, 100)
+  chart = build([diagonal], 1 << 20)
+  expect chart.find_shift_with_berth(diagonal, 2, 1, 20)
+    == Shift { distance: 3, string: Segment(2, -2, 102, 98) }
+  expect chart.find_shift_with_berth(diagonal, 4, 1, 20)
+    == Shift { distance: 4, string: Segment(3, -3, 103, 97) }
+}
+
+test "a shift's ends stay in the range of coordinates, but its berth needn't" {
+  near_the_edge = Segment(highest - 10, lowest, highest - 10, highest)
+  chart = build([near_the_edge], 1 << 20)
+  expect chart.find_shift_with_berth(near_the_edge, 9, 1, 20)?.distance == 10
+  expect chart.find_shift_with_berth(near_the_edge, 10, 1, 20)?.distance == -11
+}
+
+test "a suggestion is the nearest shift that keeps its berth, and there's one if any does" (
+  seed: Int,
+) {
+  var rng = random.new(seed)
+  for waters in all_waters {
+    shared = waters.draw_gear(rng.below(100), edit rng)
+    chart = build_with_berths(shared, 1 << 20)
+    for mine in waters.draw_gear(3, edit rng) {
+      step = rng.between(1, 9)
+      max_distance = rng.below(10 * step)
+      kept = plain_clear_shifts([], mine.string, step, max_distance)
+        .filter(shift => plain.too_close(shared, Gear { ..mine, string: shift.string }).is_empty())
+      expect chart.find_shift_with_berth(mine.string, mine.berth, u32(step), u32(max_distance))
+        == kept.min_by(shift => (shift.distance.abs(), -shift.distance))
+    }
+  }
+}
+
+test "no suggestion is too close to a recorded string, however far it goes" (seed: Int) {
+  var rng = random.new(seed)
+  for waters in all_waters {
+    shared = waters.draw_gear(200, edit rng)
+    chart = build_with_berths(shared, 1 << 20)
+    widest = shared.map(gear => gear.berth).max() else 0
+    for mine in shared[..3] {
+      step = u32(rng.between(1, 4) * (max(waters.longest, widest / 8) / 16 + 1))
+      shift = chart.find_shift_with_berth(mine.string, mine.berth, step, 0xffff_ffff) else continue
+      expect plain.too_close(shared, Gear { ..mine, string: shift.string }) == []
+    }
   }
 }
