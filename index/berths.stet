@@ -2,7 +2,9 @@
 
 must not panic
 
-import ./geometry { Fractions, Point, Segment, mix, side_of }
+part distance_proof
+
+import ./geometry { Fractions, Point, Segment, meet_at, mix, share_a_point, side_of }
 
 pub const widest_berth = 1_000_000
 
@@ -17,7 +19,9 @@ pub data Gear { string: Segment, berth: Berth = 0 }
 
 // Whether the least distance between the strings is at most their two berths added together.
 pub inline fn Gear.is_too_close(self, other: Gear) -> Bool {
-  claim result == are_too_close(self, other)
+  claim result == are_too_close(self, other) by {
+    near_segments_have_near_boxes(@string, other.string, @berth + other.berth)
+  }
 
   reach = @berth + other.berth
   boxes_are_within(@string, other.string, reach) and is_within(@string, other.string, reach)
@@ -52,16 +56,29 @@ pub spec fn is_on_both(at: Fractions) -> Bool {
 
 // Positive if the two points are more than this distance apart, and negative if they're less.
 pub spec fn excess(a: Segment, b: Segment, at: Fractions, distance: Int) -> Int {
-  x = mix(a.start.x, a.end.x, at.along_a, at.whole) - mix(b.start.x, b.end.x, at.along_b, at.whole)
-  y = mix(a.start.y, a.end.y, at.along_a, at.whole) - mix(b.start.y, b.end.y, at.along_b, at.whole)
+  opaque
+
+  (x, y) = apart(a, b, at)
   x * x + y * y - (distance * at.whole) * (distance * at.whole)
+}
+
+// How far the point of a is from the point of b along each axis, multiplied by at.whole.
+pub spec fn apart(a: Segment, b: Segment, at: Fractions) -> (Int, Int) {
+  (
+    mix(a.start.x, a.end.x, at.along_a, at.whole) - mix(b.start.x, b.end.x, at.along_b, at.whole),
+    mix(a.start.y, a.end.y, at.along_a, at.whole) - mix(b.start.y, b.end.y, at.along_b, at.whole),
+  )
 }
 
 // The least distance between two strings that are too close, rounded down.
 pub fn gap_between(a: Gear, b: Gear) -> Int {
   proved require are_too_close(a, b)
-  claim is_gap(a.string, b.string, result)
+  claim is_gap(a.string, b.string, result) by {
+    ends_settle_it(a.string, b.string, result)
+    ends_settle_it(a.string, b.string, result + 1)
+  }
 
+  proof ends_settle_it(a.string, b.string, a.berth + b.berth)
   if a.string.crosses(b.string) { return 0 }
   from_a = min(whole_square(a.string.start, b.string), whole_square(a.string.end, b.string))
   from_b = min(whole_square(b.string.start, a.string), whole_square(b.string.end, a.string))
@@ -78,7 +95,7 @@ fn boxes_are_within(a: Segment, b: Segment, reach: Reach) -> Bool {
 
 // Two segments that don't cross are nearest where one of them ends.
 fn is_within(a: Segment, b: Segment, reach: Reach) -> Bool {
-  claim result == come_within(a, b, reach)
+  claim result == come_within(a, b, reach) by { ends_settle_it(a, b, reach) }
 
   a.crosses(b)
     or point_is_within(a.start, b, reach)
@@ -88,12 +105,23 @@ fn is_within(a: Segment, b: Segment, reach: Reach) -> Bool {
 }
 
 fn point_is_within(point: Point, segment: Segment, reach: Reach) -> Bool {
+  claim result == (point_excess(point, segment, reach) <= 0)
+
   squared_distance(point, segment) is some(squared)
     and squared.numerator <= squared.denominator * (reach * reach)
 }
 
 // The square of the distance, rounded down, or a larger number if the point is out of reach.
 fn whole_square(point: Point, segment: Segment) -> i128 {
+  claim result >= 0
+  claim every distance in 0..=2 * widest_berth + 1 {
+    (result < distance * distance) == (point_excess(point, segment, distance) < 0)
+  }
+
+  claim every reach: Reach {
+    if point_excess(point, segment, reach) <= 0 { result <= reach * reach }
+  }
+
   squared = squared_distance(point, segment) else return i128.max_value()
   squared.numerator / squared.denominator
 }
@@ -104,6 +132,13 @@ type Ratio { numerator: i128, denominator: i128 }
 // The square of the distance from a point to a segment. That can take more than 128 bits to write,
 // so it may be none for a point that's out of reach.
 inline fn squared_distance(point: Point, segment: Segment) -> Ratio? {
+  spec parts = view_of(point, segment).squared_parts()
+  claim if result is some(squared) {
+    squared.numerator == parts.0 and squared.denominator == parts.1
+  } else {
+    parts.0 > parts.1 << 43
+  }
+
   length_squared = squared_length(segment)
   along = i128(segment.dx()) * (Int(point.x) - segment.start.x)
     + i128(segment.dy()) * (Int(point.y) - segment.start.y)
@@ -117,6 +152,8 @@ inline fn squared_distance(point: Point, segment: Segment) -> Ratio? {
 
   // This is the distance times the segment's length, and no segment is as long as 1.5 * 2^32.
   area = side_of(segment, point).abs()
+  prove parts == (area * area, length_squared)
+  proof if area > 1 << 54 { large_areas_are_far(area, length_squared) }
   if area > 1 << 54 { return none }
   Ratio { numerator: area * area, denominator: length_squared }
 }
