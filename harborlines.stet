@@ -6,10 +6,10 @@
 
 pub module
 
-import sorted
-import ./index/berths { are_too_close, gap_between, is_gap }
+import ./index/berths { are_too_close }
 import ./index/geometry { share_a_point }
 import ./index/image { Image, is_damaged_copy }
+import ./index/neighbors { has_no_repeats, is_reported_before }
 import ./index/search
 import ./index/shifts { is_tried_before, shifted }
 
@@ -17,6 +17,7 @@ pub type Point = geometry.Point
 pub type Segment = geometry.Segment
 pub type Berth = berths.Berth
 pub type Gear = berths.Gear
+pub type Neighbor = neighbors.Neighbor
 pub type Shift = shifts.Shift
 pub type Step = shifts.Step
 pub type TooLarge = image.TooLarge
@@ -203,37 +204,19 @@ pub fn Chart.find_clear_shift(self, proposed: Segment, step: Step, max_distance:
   shifts.find_clear(@image, proposed, :cross_nothing, step, max_distance)
 }
 
-// A recorded string that the proposed one is too close to. The gap is the least distance between
-// them, rounded down, with no berth taken off.
-pub data Neighbor { number: u32, gap: Int, crosses: Bool }
-
-// Those that cross come first, then the smaller gap, then the lower number.
-pub spec fn is_reported_before(a: Neighbor, b: Neighbor) -> Bool {
-  if a.crosses != b.crosses {
-    a.crosses
-  } else if a.gap != b.gap {
-    a.gap < b.gap
-  } else {
-    a.number < b.number
-  }
-}
-
-// The strings that the proposed one would be too close to, if it had this berth.
+// The strings that the proposed one would be too close to, if it had this berth. Those that it
+// crosses come first, then the smaller gap, then the lower number.
 pub fn Chart.too_close(self, proposed: Segment, berth: Berth) -> List<Neighbor> {
   spec mine = Gear { string: proposed, berth }
 
   claim never panics
   claim terminates
   claim every i in 1..result.size { is_reported_before(result[i - 1], result[i]) }
-  claim every j in 0..result.size {
-    every i in 0..j { result[i].number != result[j].number }
-  }
-
+  claim has_no_repeats(result)
   claim every neighbor in result {
     neighbor.number < @gear().size
       and are_too_close(@gear()[neighbor.number], mine)
-      and is_gap(@gear()[neighbor.number].string, proposed, neighbor.gap)
-      and neighbor.crosses == share_a_point(@gear()[neighbor.number].string, proposed)
+      and neighbor.describes(@gear()[neighbor.number].string, proposed)
   }
 
   claim every number, theirs in @gear() {
@@ -242,17 +225,8 @@ pub fn Chart.too_close(self, proposed: Segment, berth: Berth) -> List<Neighbor> 
     }
   }
 
-  var neighbors = @blockers(proposed, :keep_berth(berth)).map(number => {
-    theirs = @image.gear(number)
-    gap = gap_between(theirs, Gear { string: proposed, berth })
-    Neighbor { number, gap, crosses: theirs.string.crosses(proposed) }
-  })
-
-  sorted.sort_unstable(
-    edit neighbors,
-    (a, b) => (not a.crosses, a.gap, a.number) < (not b.crosses, b.gap, b.number),
-  )
-  neighbors
+  numbers = @blockers(proposed, :keep_berth(berth))
+  neighbors.report(@image, Gear { string: proposed, berth }, numbers)
 }
 
 pub spec fn Chart.is_too_close_to_nothing(self, segment: Segment, berth: Berth) -> Bool {

@@ -1,8 +1,10 @@
 // The rules from end to end, in terms of the strings that the crews shared: a chart is built
 // ashore, and its bytes are loaded and queried aboard. Nothing here is compiled.
 
-import ./harborlines { Segment, Step, build, load }
-import ./index/geometry { share_a_point }
+import ./harborlines { Chart, Gear, Segment, Step, build, build_with_berths, load }
+import ./index/berths { are_too_close }
+import ./index/geometry { Fractions, share_a_point }
+import ./index/neighbors { has_no_repeats }
 
 // I'm told of every string that mine would cross, and of no other.
 pub proof fn crossings_are_exact(shared: [Segment], max_bytes: Size, mine: Segment) {
@@ -33,5 +35,93 @@ pub proof fn a_suggestion_tangles_nothing(
     if load(built.bytes()).find_clear_shift(mine, step, max_distance) is some(shift) {
       every string in shared { not share_a_point(string, shift.string) }
     }
+  }
+}
+
+// Every berth comes back as it was shared, in a chart that fits my plotter.
+pub proof fn berths_come_back(shared: [Gear], max_bytes: Size) {
+  claim if build_with_berths(shared, max_bytes) returns built {
+    aboard = load(built.bytes())
+    aboard.bytes().size <= max_bytes and every number, gear in shared {
+      aboard.string(number) == gear.string and aboard.berth(number) == gear.berth
+    }
+  }
+}
+
+// I'm told, once, of every string that mine would be too close to, and of no other.
+pub proof fn too_close_is_exact(shared: [Gear], max_bytes: Size, mine: Gear) {
+  claim if build_with_berths(shared, max_bytes) returns built {
+    told = load(built.bytes()).too_close(mine.string, mine.berth)
+    has_no_repeats(told) and every number: u32 {
+      (any neighbor in told { neighbor.number == number })
+        == (number < shared.size and are_too_close(shared[number], mine))
+    }
+  }
+}
+
+// My string keeps its berth exactly when it's too close to nothing.
+pub proof fn keeps_berth_is_exact(shared: [Gear], max_bytes: Size, mine: Gear) {
+  claim if build_with_berths(shared, max_bytes) returns built {
+    load(built.bytes()).keeps_berth(mine.string, mine.berth)
+      == every theirs in shared { not are_too_close(theirs, mine) }
+  }
+}
+
+// The two answers never disagree on a chart that this package built.
+pub proof fn keeps_berth_matches_the_report(chart: Chart, mine: Gear) {
+  require chart.is_complete()
+  claim chart.keeps_berth(mine.string, mine.berth)
+    == chart.too_close(mine.string, mine.berth).is_empty()
+}
+
+// If I set my string where it's suggested, it's too close to nobody's, and so crosses nobody's.
+pub proof fn a_suggestion_crowds_nobody(
+  shared: [Gear],
+  max_bytes: Size,
+  mine: Gear,
+  step: Step,
+  max_distance: u32,
+) {
+  claim if build_with_berths(shared, max_bytes) returns built {
+    aboard = load(built.bytes())
+    if aboard.find_shift_with_berth(mine.string, mine.berth, step, max_distance) is some(shift) {
+      every theirs in shared {
+        not are_too_close(theirs, Gear { ..mine, string: shift.string })
+          and not share_a_point(theirs.string, shift.string)
+      }
+    }
+  } by {
+    prove every theirs in shared {
+      every moved: Segment {
+        if share_a_point(theirs.string, moved) {
+          are_too_close(theirs, Gear { ..mine, string: moved })
+        }
+      }
+    } by {
+      berths.crossing_is_no_distance(theirs.string, moved, theirs.berth + mine.berth)
+    }
+  }
+}
+
+// Berths make no difference to what I'm told that I'd cross.
+pub proof fn crossings_ignore_berths(shared: [Gear], max_bytes: Size, mine: Segment) {
+  claim if build_with_berths(shared, max_bytes) returns built {
+    told = load(built.bytes()).crossings(mine)
+    every number: u32 {
+      told.has(number) == (number < shared.size and share_a_point(shared[number].string, mine))
+    }
+  }
+}
+
+// With both berths 0, being too close is the same as crossing.
+pub proof fn no_berths_is_crossing(a: Segment, b: Segment) {
+  claim are_too_close(Gear { string: a }, Gear { string: b }) == share_a_point(a, b)
+
+  if share_a_point(a, b) { berths.crossing_is_no_distance(a, b, 0) }
+  prove every at: Fractions {
+    if berths.is_on_both(at) and berths.excess(a, b, at, 0) <= 0 { share_a_point(a, b) }
+  } by {
+    berths.near_along_each_axis(a, b, at, 0)
+    prove geometry.meet_at(a, b, at)
   }
 }

@@ -75,7 +75,7 @@ proof fn ends_settle_it(a: Segment, b: Segment, distance: Int) {
   }
 }
 
-proof fn crossing_is_no_distance(a: Segment, b: Segment, distance: Int) {
+pub proof fn crossing_is_no_distance(a: Segment, b: Segment, distance: Int) {
   require share_a_point(a, b), distance >= 0
   claim come_within(a, b, distance), come_nearer_than(a, b, distance) == (distance > 0)
 

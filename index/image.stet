@@ -22,6 +22,7 @@ pub type Image {
   claim is_sealed(@bytes, @header.signature()), @header.is_possible(), @header.is_in(@bytes)
   claim @layout == @header.layout(), @bytes.size == @layout.size
   claim @wide_berths == find_wide_berths(@bytes, @header, @layout)
+  claim @wide_berths.are_right_for(@bytes, @header, @layout)
 
 pub type Cap = Size where it <= layout.max_size
 
@@ -104,9 +105,6 @@ pub fn build(
   image
 }
 
-// A string that's shared without a berth has 0.
-pub fn berth_of(berths: [Berth], number: Int) -> Berth { berths.get(number) else 0 }
-
 fn width_for(berths: [Berth]) -> BerthWidth {
   claim every berth in berths { berth < 1 << result }
   claim if berths.all(berth => berth == 0) { result == 0 }
@@ -169,7 +167,7 @@ fn write_strings(
     writer.put(Int(string.start.y) - header.grid.south, places.position_width)
     writer.put(string.dx() + header.longest, places.delta_width)
     writer.put(string.dy() + header.longest, places.delta_width)
-    writer.put(berth_of(berths, number), header.berth_width)
+    writer.put(berths.get(number) else 0, header.berth_width)
   }
 }
 
@@ -393,7 +391,7 @@ pub inline fn Image.gear(self, number: Int) -> Gear {
   Gear { string: @string(number), berth: @berth(number) }
 }
 
-inline fn read_berth(bytes: [u8], header: Header, places: Layout, number: Int) -> bits.Field {
+inline fn read_berth(bytes: [u8], header: Header, places: Layout, number: Int) -> BerthField {
   proved require places == header.layout(), bytes.size == places.size
   proved require 0 <= number < header.string_count
   claim never panics

@@ -152,7 +152,7 @@ pub data Layout {
 pub fn Header.layout(self) -> Layout {
   claim never panics
 
-  strings_start = 8 * header_size(@signature())
+  strings_start = 8 * (plain_header_size + min(@berth_width, 1))
   delta_width = bits.width_of(2 * Int(@longest))
   string_width = 2 * (@grid.level + delta_width) + @berth_width
   keys = Table { start: strings_start + @string_count * string_width, width: 2 * @totals.depth }

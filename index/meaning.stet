@@ -95,6 +95,12 @@ pub spec fn Image.berths_are_in_range(self) -> Bool {
   every number in 0..@header.string_count { @berth_at(number) <= widest_berth }
 }
 
+pub proof fn other_berths_are_usual(image: Image, number: Int) {
+  require 0 <= number < image.header.string_count
+  claim image.berth_at(number) <= image.wide_berths.usual
+    or image.wide_berths.numbers.has(u32(number))
+}
+
 pub spec fn Image.strings_are_on_the_grid(self) -> Bool {
   opaque
 
@@ -160,4 +166,9 @@ spec fn is_sealed(bytes: [u8], signature: u32) -> Bool {
   bytes.size >= layout.plain_header_size
     and bytes.load_le32(0) == signature
     and bytes.load_le32(layout.checksum_at) == crc.crc32_of(0, bytes[layout.checked_from..])
+}
+
+// The berth that `build` was given for a string. One that's shared without a berth has 0.
+pub spec fn berth_of(berths: [Berth], number: Int) -> Int {
+  if 0 <= number < berths.size { berths[number] } else { 0 }
 }

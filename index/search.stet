@@ -9,7 +9,7 @@ import sorted
 import ./berths { Berth, Gear, are_too_close }
 import ./geometry { Segment, share_a_point }
 import ./grid { Margin, Square, depth_limit, whole_harbor }
-import ./image { Image }
+import ./image { Image, other_berths_are_usual }
 import ./spots { Spot, passes_near, passes_through }
 
 // What a proposed string has to do. A recorded string that stops it from doing so is a blocker.
@@ -65,6 +65,8 @@ inline fn route_for(image: Image, segment: Segment, rule: Rule) -> Route {
 }
 
 inline fn set_apart(image: Image, rule: Rule) -> [u32] {
+  claim every number in result { number < image.header.string_count }
+
   match rule {
     :cross_nothing => []
     :keep_berth(_) => image.wide_berths.numbers
@@ -77,7 +79,11 @@ pub inline fn find_blocker(image: Image, segment: Segment, rule: Rule) -> Gear? 
   claim if result is some(gear) { is_recorded(image, gear) and blocks(gear, segment, rule) }
   claim if result is none and image.is_complete() { is_unblocked(image, segment, rule) }
 
-  for number in set_apart(image, rule) {
+  for done, number in set_apart(image, rule) {
+    invariant every tested in set_apart(image, rule)[..done] {
+      not blocks(image.gear_at(tested), segment, rule)
+    }
+
     if is_blocker_at(image, number, segment, rule) { return image.gear(number) }
   }
 
@@ -91,6 +97,11 @@ pub inline fn find_blocker(image: Image, segment: Segment, rule: Rule) -> Gear? 
     }
 
     for number in image.listed(place) {
+      invariant every left in _rest.remaining() { 0 <= left < image.header.string_count }
+      invariant every listed in image.list_at(place) {
+        if blocks(image.gear_at(listed), segment, rule) { _rest.remaining().has(listed) }
+      }
+
       if is_blocker_at(image, number, segment, rule) { return image.gear(number) }
     }
   }
@@ -112,7 +123,12 @@ pub inline fn list_blockers(image: Image, segment: Segment, rule: Rule) -> List<
   }
 
   var numbers = List<u32>(), distinct_count: Size = 0
-  for number in set_apart(image, rule) {
+  for done, number in set_apart(image, rule) {
+    invariant are_blockers(image, segment, rule, numbers)
+    invariant every tested in set_apart(image, rule)[..done] {
+      if blocks(image.gear_at(tested), segment, rule) { numbers.has(tested) }
+    }
+
     if is_blocker_at(image, number, segment, rule) { numbers.push(number) }
   }
 

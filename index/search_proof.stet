@@ -80,6 +80,40 @@ proof fn blockers_are_met(image: Image, segment: Segment, rule: Rule) {
     if blocks(image.gear_at(number), segment, rule) {
       set_apart(image, rule).has(u32(number)) or meets_from(image, route, number, 0)
     }
+  } by {
+    theirs = image.gear_at(number)
+    if rule is :keep_berth(berth) {
+      other_berths_are_usual(image, number)
+      if theirs.berth <= image.wide_berths.usual {
+        near_string_is_met(image, route, number, theirs.berth + berth)
+      }
+    } else {
+      berths.crossing_is_no_distance(theirs.string, segment, 0)
+      near_string_is_met(image, route, number, 0)
+    }
+  }
+}
+
+proof fn near_string_is_met(image: Image, route: Route, number: Int, distance: Int) {
+  spec string = image.recorded(number)
+
+  require image.is_well_formed(), 0 <= number < image.header.string_count
+  require berths.come_within(string, route.segment, distance), 0 <= distance <= route.margin
+
+  claim meets_from(image, route, number, 0)
+
+  spots.near_points_are_in_near_spots(string, route.segment, distance, route.margin)
+  prove image.header.grid.holds(string)
+
+  prove every spot: Spot {
+    if passes_through(string, spot) and passes_near(route.segment, route.margin, spot) {
+      meets_from(image, route, number, 0)
+    }
+  } by {
+    spots.stays_in_its_box(string, spot)
+    grid.has_the_keys_that_it_covers(
+      image.header.grid, whole_harbor, spot, image.header.totals.depth,
+    )
   }
 }
 

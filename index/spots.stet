@@ -1,10 +1,12 @@
 // Words for claims about where a segment runs. None of this is compiled.
 //
-// Two segments that cross pass through a common spot, and each spot on the grid has one key. So the
-// tree only has to list each string under the key of every spot that it passes through, and the
-// search only has to visit the key of every spot that the proposed string passes through.
+// Two segments that come within some distance pass through spots that are as near along each axis,
+// and each spot on the grid has one key. So the tree only has to list each string under the key of
+// every spot that it passes through, and the search only has to visit the key of every spot that
+// the proposed string passes through or near.
 
-import ./geometry { Fractions, Segment, meet_at, mix, share_a_point }
+import ./berths { come_within, excess, is_on_both }
+import ./geometry { Fractions, Segment, mix }
 
 // The points whose coordinates round down to these.
 pub spec data Spot { x: Int, y: Int }
@@ -52,24 +54,49 @@ pub proof fn stays_in_its_box(segment: Segment, spot: Spot) {
   claim segment.west() <= spot.x <= segment.east(), segment.south() <= spot.y <= segment.north()
 }
 
-pub spec fn share_a_spot(a: Segment, b: Segment) -> Bool {
-  any spot: Spot { passes_through(a, spot) and passes_through(b, spot) }
+pub spec fn have_near_spots(a: Segment, b: Segment, margin: Int) -> Bool {
+  any spot: Spot { passes_through(a, spot) and passes_near(b, margin, spot) }
 }
 
-pub proof fn crossing_is_in_a_spot(a: Segment, b: Segment) {
-  require share_a_point(a, b)
-  claim share_a_spot(a, b)
+pub proof fn near_points_are_in_near_spots(a: Segment, b: Segment, distance: Int, margin: Int) {
+  require come_within(a, b, distance), 0 <= distance <= margin
+  claim have_near_spots(a, b, margin)
 
   prove every at: Fractions {
-    if meet_at(a, b, at) { share_a_spot(a, b) }
+    if is_on_both(at) and excess(a, b, at, distance) <= 0 { have_near_spots(a, b, margin) }
   } by {
-    spot = Spot {
-      x: mix(a.start.x, a.end.x, at.along_a, at.whole).floor_div(at.whole),
-      y: mix(a.start.y, a.end.y, at.along_a, at.whole).floor_div(at.whole),
-    }
-
-    prove is_in_spot(a, Fraction { along: at.along_a, whole: at.whole }, spot)
-    prove is_in_spot(b, Fraction { along: at.along_b, whole: at.whole }, spot)
-    prove passes_through(a, spot) and passes_through(b, spot)
+    on_a = Fraction { along: at.along_a, whole: at.whole }
+    on_b = Fraction { along: at.along_b, whole: at.whole }
+    berths.near_along_each_axis(a, b, at, distance)
+    rounding_keeps_near(
+      mix(a.start.x, a.end.x, at.along_a, at.whole),
+      mix(b.start.x, b.end.x, at.along_b, at.whole),
+      at.whole,
+      distance,
+    )
+    rounding_keeps_near(
+      mix(a.start.y, a.end.y, at.along_a, at.whole),
+      mix(b.start.y, b.end.y, at.along_b, at.whole),
+      at.whole,
+      distance,
+    )
+    prove is_in_spot(a, on_a, spot_at(a, on_a)), is_in_spot(b, on_b, spot_at(b, on_b))
+    prove passes_through(a, spot_at(a, on_a)), passes_through(b, spot_at(b, on_b))
+    prove are_near(spot_at(b, on_b), spot_at(a, on_a), margin)
+    prove passes_near(b, margin, spot_at(a, on_a))
   }
+}
+
+spec fn spot_at(segment: Segment, at: Fraction) -> Spot {
+  require at.whole > 0
+
+  Spot {
+    x: mix(segment.start.x, segment.end.x, at.along, at.whole).floor_div(at.whole),
+    y: mix(segment.start.y, segment.end.y, at.along, at.whole).floor_div(at.whole),
+  }
+}
+
+proof fn rounding_keeps_near(a: Int, b: Int, whole: Int, distance: Int) {
+  require whole > 0, -distance * whole <= a - b <= distance * whole
+  claim -distance <= a.floor_div(whole) - b.floor_div(whole) <= distance
 }

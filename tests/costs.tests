@@ -48,6 +48,13 @@ fn expect_memory_to_follow_answers(seed: Int) {
 }
 
 test "too_close needs memory for what it reports, however wide the berths are" (seed: Int) {
+  expect_memory_to_follow_reports(seed)
+}
+
+// This harbor has a report of 157 strings, which is enough for its sort to need memory.
+test "the memory for a report includes putting it in order" { expect_memory_to_follow_reports(81) }
+
+fn expect_memory_to_follow_reports(seed: Int) {
   var rng = random.new(seed)
   waters = all_waters[rng.below(all_waters.size)]
   in_channel =
@@ -57,8 +64,10 @@ test "too_close needs memory for what it reports, however wide the berths are" (
     for mine in shared[..4] {
       count = plain.too_close(shared, mine).size
       expect chart.too_close(mine.string, mine.berth).size == count
+
+      // Each string takes 48 bytes to find, as in `crossings`, 16 to describe and 24 to sort.
       allocated = sim.bytes_allocated(() => { _ = chart.too_close(mine.string, mine.berth) })
-      expect allocated <= 72 * count + 1024
+      expect allocated <= 88 * count + 1024
     }
   }
 }
