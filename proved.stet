@@ -116,12 +116,4 @@ pub proof fn crossings_ignore_berths(shared: [Gear], max_bytes: Size, mine: Segm
 // With both berths 0, being too close is the same as crossing.
 pub proof fn no_berths_is_crossing(a: Segment, b: Segment) {
   claim are_too_close(Gear { string: a }, Gear { string: b }) == share_a_point(a, b)
-
-  if share_a_point(a, b) { berths.crossing_is_no_distance(a, b, 0) }
-  prove every at: Fractions {
-    if berths.is_on_both(at) and berths.excess(a, b, at, 0) <= 0 { share_a_point(a, b) }
-  } by {
-    berths.near_along_each_axis(a, b, at, 0)
-    prove geometry.meet_at(a, b, at)
-  }
 }

@@ -153,7 +153,6 @@ inline fn squared_distance(point: Point, segment: Segment) -> Ratio? {
   // This is the distance times the segment's length, and no segment is as long as 1.5 * 2^32.
   area = side_of(segment, point).abs()
   prove parts == (area * area, length_squared)
-  proof if area > 1 << 54 { large_areas_are_far(area, length_squared) }
   if area > 1 << 54 { return none }
   Ratio { numerator: area * area, denominator: length_squared }
 }

@@ -30,6 +30,8 @@ proof fn damage_shows(copied: Image, original: Image) {
         // The checksum doesn't cover the signature, but an index with berths is larger.
         same_fields_make_same_header(copied, original)
         berths_take_room(copied.header)
+
+        // Either of the two may be the one with berths.
         berths_take_room(original.header)
       }
 

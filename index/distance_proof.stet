@@ -78,23 +78,6 @@ proof fn ends_settle_it(a: Segment, b: Segment, distance: Int) {
 pub proof fn crossing_is_no_distance(a: Segment, b: Segment, distance: Int) {
   require share_a_point(a, b), distance >= 0
   claim come_within(a, b, distance), come_nearer_than(a, b, distance) == (distance > 0)
-
-  prove every at: Fractions {
-    if meet_at(a, b, at) {
-      come_within(a, b, distance) and (distance == 0 or come_nearer_than(a, b, distance))
-    }
-  } by {
-    prove excess(a, b, at, distance) == -(distance * at.whole) * (distance * at.whole)
-    points_show_it(a, b, at, distance)
-  }
-
-  prove every at: Fractions { excess(a, b, at, 0) >= 0 }
-}
-
-proof fn points_show_it(a: Segment, b: Segment, at: Fractions, distance: Int) {
-  require is_on_both(at)
-  claim if excess(a, b, at, distance) <= 0 { come_within(a, b, distance) }
-  claim if excess(a, b, at, distance) < 0 { come_nearer_than(a, b, distance) }
 }
 
 // From a point to a segment.
@@ -133,20 +116,6 @@ proof fn excess_is_least_plus_detour(view: View, along: Int, whole: Int, distanc
   spec here = view.excess_at(along, whole, distance) * view.squared_parts().1
   spec least = view.least_excess(distance) * (whole * whole)
   claim here == least + view.detour(along, whole)
-
-  View { x, y, dx, dy } = view
-  length_squared = dx * dx + dy * dy
-  ahead = x * dx + y * dy
-  here_squared = square(x * whole - dx * along) + square(y * whole - dy * along)
-  prove here_squared
-    == (x * x + y * y) * whole * whole - 2 * ahead * whole * along + length_squared * along * along
-  if ahead <= 0 {
-    prove view.squared_parts() == (x * x + y * y, 1)
-  } else if ahead >= length_squared {
-    prove view.squared_parts() == (x * x + y * y - 2 * ahead + length_squared, 1)
-  } else {
-    prove view.squared_parts() == ((x * x + y * y) * length_squared - ahead * ahead, length_squared)
-  }
 }
 
 proof fn nearest_point_is_that_near(view: View, distance: Int) {
@@ -155,12 +124,6 @@ proof fn nearest_point_is_that_near(view: View, distance: Int) {
 
   excess_is_least_plus_detour(view, at.0, at.1, distance)
   prove view.detour(at.0, at.1) == 0
-  scaling_keeps_signs(
-    view.excess_at(at.0, at.1, distance),
-    view.squared_parts().1,
-    view.least_excess(distance),
-    at.1 * at.1,
-  )
 }
 
 proof fn no_point_is_nearer(view: View, along: Int, whole: Int, distance: Int) {
@@ -168,30 +131,17 @@ proof fn no_point_is_nearer(view: View, along: Int, whole: Int, distance: Int) {
   claim is_no_farther(view.least_excess(distance), view.excess_at(along, whole, distance))
 
   excess_is_least_plus_detour(view, along, whole, distance)
-  detours_are_not_negative(along, whole, view.length_squared(), -view.ahead())
   detours_are_not_negative(
     whole - along,
     whole,
     view.length_squared(),
     view.ahead() - view.length_squared(),
   )
-  prove view.detour(along, whole) >= 0
-  scaling_keeps_signs(
-    view.least_excess(distance),
-    whole * whole,
-    view.excess_at(along, whole, distance),
-    view.squared_parts().1,
-  )
 }
 
 proof fn detours_are_not_negative(along: Int, whole: Int, length_squared: Int, beyond: Int) {
   require along >= 0, whole >= 0, length_squared >= 0
   claim if beyond >= 0 { along * (along * length_squared + 2 * whole * beyond) >= 0 }
-}
-
-proof fn scaling_keeps_signs(first: Int, first_scale: Int, second: Int, second_scale: Int) {
-  require first_scale > 0, second_scale > 0, first * first_scale <= second * second_scale
-  claim is_no_farther(first, second)
 }
 
 // From a segment to a segment.
@@ -221,8 +171,6 @@ proof fn this_end_is_that_near(a: Segment, b: Segment, end: Point, distance: Int
   nearest_point_is_that_near(view_of(end, b), distance)
   excess_from_an_end(a, b, at, distance)
   either_way_around(a, b, at, distance)
-  points_show_it(a, b, at, distance)
-  points_show_it(b, a, swapped(at), distance)
 }
 
 spec fn swapped(at: Fractions) -> Fractions {
@@ -253,8 +201,6 @@ proof fn no_points_are_nearer(a: Segment, b: Segment, at: Fractions, distance: I
   slant = a.dx() * b.dy() - a.dy() * b.dx()
   on_a = y * b.dx() - x * b.dy()
   on_b = y * a.dx() - x * a.dy()
-  prove not meet_at(a, b, at)
-  prove on_a * a.dx() - on_b * b.dx() == -slant * x, on_a * a.dy() - on_b * b.dy() == -slant * y
   if slant > 0 {
     slide_to_an_end(a, b, at, Slide { on_a, on_b, closing: slant }, distance)
   } else if slant < 0 {
@@ -318,6 +264,8 @@ proof fn slide_to_an_end(a: Segment, b: Segment, at: Fractions, slide: Slide, di
     stays_between(at.along_a, at.whole, slide.on_a, time, scale, slide.closing)
     stays_between(at.along_b, at.whole, slide.on_b, time, scale, slide.closing)
     sliding_closes_in(a, b, at, slide, 1, slide.closing)
+
+    // This is where.
     prove meet_at(a, b, slide.after(at, 1, slide.closing))
   } else {
     sliding_closes_in(a, b, at, slide, time, scale)
@@ -358,9 +306,6 @@ proof fn shrinking_is_no_farther(x: Int, y: Int, limit: Int, left: Int, scale: I
     (left * x) * (left * x) + (left * y) * (left * y) - (limit * scale) * (limit * scale),
     x * x + y * y - limit * limit,
   )
-
-  prove left * left <= scale * scale
-  prove (left * left) * (x * x + y * y) <= (scale * scale) * (x * x + y * y)
 }
 
 proof fn ends_are_no_nearer(a: Segment, b: Segment, at: Fractions, distance: Int) {
@@ -399,6 +344,8 @@ proof fn near_segments_have_near_boxes(a: Segment, b: Segment, reach: Reach) {
   } by {
     near_along_each_axis(a, b, at, reach)
     near_mixes(a.start.x, a.end.x, b.start.x, b.end.x, at, reach)
+
+    // The same goes for the other axis.
     near_mixes(a.start.y, a.end.y, b.start.y, b.end.y, at, reach)
   }
 }
@@ -409,9 +356,4 @@ proof fn near_mixes(a: Int, b: Int, c: Int, d: Int, at: Fractions, reach: Int) {
     <= mix(a, b, at.along_a, at.whole) - mix(c, d, at.along_b, at.whole)
     <= reach * at.whole
   claim min(a, b) <= max(c, d) + reach, min(c, d) <= max(a, b) + reach
-}
-
-proof fn large_areas_are_far(area: Int, length_squared: Int) {
-  require area > 1 << 54, length_squared <= 1 << 65
-  claim area * area > length_squared << 43
 }

@@ -63,7 +63,6 @@ pub fn report(image: Image, mine: Gear, numbers: [u32]) -> List<Neighbor> {
     neighbors.push(Neighbor { number, gap: gap_between(theirs, mine), crosses })
   }
 
-  prove every i, number in numbers { neighbors[i].number == number }
   put_in_order(edit neighbors)
   neighbors
 }

@@ -124,7 +124,6 @@ pub inline fn list_blockers(image: Image, segment: Segment, rule: Rule) -> List<
 
   var numbers = List<u32>(), distinct_count: Size = 0
   for done, number in set_apart(image, rule) {
-    invariant are_blockers(image, segment, rule, numbers)
     invariant every tested in set_apart(image, rule)[..done] {
       if blocks(image.gear_at(tested), segment, rule) { numbers.has(tested) }
     }

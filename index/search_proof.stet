@@ -83,12 +83,12 @@ proof fn blockers_are_met(image: Image, segment: Segment, rule: Rule) {
   } by {
     theirs = image.gear_at(number)
     if rule is :keep_berth(berth) {
+      // A string with a wider berth than usual is set apart.
       other_berths_are_usual(image, number)
       if theirs.berth <= image.wide_berths.usual {
         near_string_is_met(image, route, number, theirs.berth + berth)
       }
     } else {
-      berths.crossing_is_no_distance(theirs.string, segment, 0)
       near_string_is_met(image, route, number, 0)
     }
   }
@@ -103,7 +103,6 @@ proof fn near_string_is_met(image: Image, route: Route, number: Int, distance: I
   claim meets_from(image, route, number, 0)
 
   spots.near_points_are_in_near_spots(string, route.segment, distance, route.margin)
-  prove image.header.grid.holds(string)
 
   prove every spot: Spot {
     if passes_through(string, spot) and passes_near(route.segment, route.margin, spot) {

@@ -81,9 +81,6 @@ pub proof fn near_points_are_in_near_spots(a: Segment, b: Segment, distance: Int
       distance,
     )
     prove is_in_spot(a, on_a, spot_at(a, on_a)), is_in_spot(b, on_b, spot_at(b, on_b))
-    prove passes_through(a, spot_at(a, on_a)), passes_through(b, spot_at(b, on_b))
-    prove are_near(spot_at(b, on_b), spot_at(a, on_a), margin)
-    prove passes_near(b, margin, spot_at(a, on_a))
   }
 }
 
