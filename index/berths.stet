@@ -59,7 +59,13 @@ pub spec fn excess(a: Segment, b: Segment, at: Fractions, distance: Int) -> Int 
   opaque
 
   (x, y) = apart(a, b, at)
-  x * x + y * y - (distance * at.whole) * (distance * at.whole)
+  overshoot(x, y, distance * at.whole)
+}
+
+pub spec fn overshoot(x: Int, y: Int, limit: Int) -> Int {
+  opaque
+
+  x * x + y * y - limit * limit
 }
 
 // How far the point of a is from the point of b along each axis, multiplied by at.whole.

@@ -269,11 +269,14 @@ proof fn slide_to_an_end(a: Segment, b: Segment, at: Fractions, slide: Slide, di
     prove meet_at(a, b, slide.after(at, 1, slide.closing))
   } else {
     sliding_closes_in(a, b, at, slide, time, scale)
-    (x, y) = apart(a, b, at)
-    shrinking_is_no_farther(x, y, distance * at.whole, scale - slide.closing * time, scale)
-    prove is_no_farther(
-      excess(a, b, slide.after(at, time, scale), distance),
-      excess(a, b, at, distance),
+    closing_in_is_no_farther(
+      a,
+      b,
+      at,
+      slide.after(at, time, scale),
+      scale - slide.closing * time,
+      scale,
+      distance,
     )
     ends_are_no_nearer(a, b, slide.after(at, time, scale), distance)
   }
@@ -300,12 +303,61 @@ proof fn sliding_closes_in(
   claim apart(a, b, slide.after(at, time, scale)).1 == left * apart(a, b, at).1
 }
 
-proof fn shrinking_is_no_farther(x: Int, y: Int, limit: Int, left: Int, scale: Int) {
-  require 0 < left <= scale
-  claim is_no_farther(
-    (left * x) * (left * x) + (left * y) * (left * y) - (limit * scale) * (limit * scale),
-    x * x + y * y - limit * limit,
+// The points at `later` are left/scale as far apart as those at `at`.
+proof fn closing_in_is_no_farther(
+  a: Segment,
+  b: Segment,
+  at: Fractions,
+  later: Fractions,
+  left: Int,
+  scale: Int,
+  distance: Int,
+) {
+  require 0 < left <= scale, later.whole == at.whole * scale
+  require apart(a, b, later).0 == left * apart(a, b, at).0,
+    apart(a, b, later).1 == left * apart(a, b, at).1
+  claim is_no_farther(excess(a, b, later, distance), excess(a, b, at, distance))
+
+  (x, y) = apart(a, b, at)
+  (later_x, later_y) = apart(a, b, later)
+  shrinking_is_no_farther(
+    x,
+    y,
+    distance * at.whole,
+    later_x,
+    later_y,
+    distance * later.whole,
+    left,
+    scale,
   )
+}
+
+proof fn shrinking_is_no_farther(
+  x: Int,
+  y: Int,
+  limit: Int,
+  later_x: Int,
+  later_y: Int,
+  later_limit: Int,
+  left: Int,
+  scale: Int,
+) {
+  require 0 < left <= scale, later_x == left * x, later_y == left * y, later_limit == limit * scale
+  claim is_no_farther(overshoot(later_x, later_y, later_limit), overshoot(x, y, limit))
+
+  // The limit grows at least as much as the distance does.
+  prove (left * left) * (x * x + y * y) <= (scale * scale) * (x * x + y * y)
+
+  later = overshoot(later_x, later_y, later_limit)
+  prove later == (left * left) * (x * x + y * y) - (scale * scale) * (limit * limit)
+  prove (scale * scale) * overshoot(x, y, limit)
+    == (scale * scale) * (x * x + y * y) - (scale * scale) * (limit * limit)
+  scaling_keeps_signs(later, overshoot(x, y, limit), scale * scale)
+}
+
+proof fn scaling_keeps_signs(first: Int, second: Int, scale: Int) {
+  require scale > 0, first <= scale * second
+  claim is_no_farther(first, second)
 }
 
 proof fn ends_are_no_nearer(a: Segment, b: Segment, at: Fractions, distance: Int) {

@@ -8,7 +8,7 @@ import ./bits
 import ./gaps
 import ./geometry { Segment }
 import ./grid { Depth, Grid }
-import ./layout { BerthWidth, Header, Layout, Table }
+import ./layout { Header, Layout, Table }
 import ./spots { Spot, passes_through }
 import ./tree { Leaf, Totals, Tree }
 
@@ -69,30 +69,13 @@ pub fn build(
   }
 
   allowed = min(max_bytes, cap)
-  harbor = Grid.around(strings)
-  var longest = 0
-  for done, string in strings {
-    invariant 0 <= longest < 1 << 32,
-      every earlier in strings[..done] { earlier.extent() <= longest }
-
-    longest = max(longest, string.extent())
-  }
-
-  totals = Totals.of_one_square(strings.size)
-  smallest = Header {
-    grid: harbor,
-    longest: u32(longest),
-    string_count: strings.size,
-    totals,
-    berth_width: width_for(berths),
-  }
-
+  smallest = smallest_header(strings, berths)
   needed = smallest.layout().size
   if needed > allowed { fail TooLarge { needed, allowed } }
 
   grown = tree.grow(
     strings,
-    harbor,
+    smallest.grid,
     tried => Header { ..smallest, totals: tried }.layout().size <= allowed,
   )
   header = Header { ..smallest, totals: grown.totals }
@@ -105,11 +88,31 @@ pub fn build(
   image
 }
 
-fn width_for(berths: [Berth]) -> BerthWidth {
-  claim every berth in berths { berth < 1 << result }
-  claim if berths.all(berth => berth == 0) { result == 0 }
+// The header of an index in which no square is split. Don't claim its totals, since an importer's
+// `stet prove` then fails at the call of `grow`.
+fn smallest_header(strings: [Segment], berths: [Berth]) -> Header {
+  claim never panics
+  claim result.string_count == strings.size
+  claim every string in strings { result.grid.holds(string) }
+  claim every string in strings { string.extent() <= result.longest }
+  claim every berth in berths { berth < 1 << result.berth_width }
+  claim if berths.all(berth => berth == 0) { result.berth_width == 0 }
 
-  bits.width_of(berths.max() else 0)
+  var longest = 0
+  for done, string in strings {
+    invariant 0 <= longest < 1 << 32,
+      every earlier in strings[..done] { earlier.extent() <= longest }
+
+    longest = max(longest, string.extent())
+  }
+
+  Header {
+    grid: Grid.around(strings),
+    longest: u32(longest),
+    string_count: strings.size,
+    totals: Totals.of_one_square(strings.size),
+    berth_width: bits.width_of(berths.max() else 0),
+  }
 }
 
 fn encode(header: Header, strings: [Segment], berths: [Berth], leaves: [Leaf]) -> List<u8> {

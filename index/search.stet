@@ -315,6 +315,9 @@ fn starting_squares(image: Image, route: Route) -> [Square; 4]? {
       segment.west() - margin <= spot.x <= segment.east() + margin
         and segment.south() - margin <= spot.y <= segment.north() + margin
     }
+  } by {
+    // An importer's proof needs this, though the package's own can do without it.
+    spots.stays_near_its_box(segment, margin, spot)
   }
 
   harbor = image.header.grid
@@ -330,11 +333,35 @@ fn starting_squares(image: Image, route: Route) -> [Square; 4]? {
   level = harbor.level - depth
   proof spans_two_columns(west, east, level)
   proof spans_two_columns(south, north, level)
+
+  // Each spot on the route is in one of two columns, and in one of two rows.
+  prove every spot: Spot {
+    if is_on_route(image, route, spot) {
+      is_beside_an_end(spot.x - harbor.west, west, east, level)
+        and is_beside_an_end(spot.y - harbor.south, south, north, level)
+    }
+  }
+
   southwest = Square(u32(west >> level), u32(south >> level), depth)
   northeast = Square(u32(east >> level), u32(north >> level), depth)
   southeast = Square(northeast.column, southwest.row, depth)
   northwest = Square(southwest.column, northeast.row, depth)
-  proof corners_are_starts(image, route, [southwest, southeast, northwest, northeast])
+
+  // So it's in one of the four squares.
+  prove every spot: Spot {
+    if is_on_route(image, route, spot) {
+      harbor.covers(southwest, spot)
+        or harbor.covers(southeast, spot)
+        or harbor.covers(northwest, spot)
+        or harbor.covers(northeast, spot)
+    }
+  }
+
+  proof corners_are_starts(image, route, southwest, southeast, northwest, northeast)
+
+  // At their own depth, the squares' keys are their paths.
+  prove southeast.first_key(depth) == southeast.path(),
+    northwest.first_key(depth) == northwest.path()
   if southeast.key(depth) < northwest.key(depth) {
     [southwest, southeast, northwest, northeast]
   } else {

@@ -142,13 +142,27 @@ proof fn keys_keep_rising(image: Image, from: Int) {
 proof fn spans_two_columns(low: Int, high: Int, level: Int) {
   require 0 <= low <= high < 1 << 32, 0 <= level <= 32, high - low < 1 << level
   claim low >> level <= high >> level
-  claim every offset in low..=high {
-    offset >> level == low >> level or offset >> level == high >> level
-  }
+  claim every offset in low..=high { is_beside_an_end(offset, low, high, level) }
 }
 
-// The corners are southwest, southeast, northwest and northeast.
-proof fn corners_are_starts(image: Image, route: Route, corners: [Square; 4]) {
+// Whether the offset is in the same column as low, or as high.
+spec fn is_beside_an_end(offset: Int, low: Int, high: Int, level: Int) -> Bool {
+  opaque
+
+  require level >= 0
+
+  offset >> level == low >> level or offset >> level == high >> level
+}
+
+proof fn corners_are_starts(
+  image: Image,
+  route: Route,
+  southwest: Square,
+  southeast: Square,
+  northwest: Square,
+  northeast: Square,
+) {
+  spec corners = [southwest, southeast, northwest, northeast]
   spec depth = image.header.totals.depth
 
   require every corner in corners {
@@ -159,14 +173,18 @@ proof fn corners_are_starts(image: Image, route: Route, corners: [Square; 4]) {
 
   require every spot: Spot {
     if is_on_route(image, route, spot) {
-      any corner in corners { image.header.grid.covers(corner, spot) }
+      harbor = image.header.grid
+      harbor.covers(southwest, spot)
+        or harbor.covers(southeast, spot)
+        or harbor.covers(northwest, spot)
+        or harbor.covers(northeast, spot)
     }
   }
 
-  claim if corners[1].path() < corners[2].path() {
-    are_starts(corners, image, route)
+  claim if southeast.path() < northwest.path() {
+    are_starts([southwest, southeast, northwest, northeast], image, route)
   } else {
-    are_starts([corners[0], corners[2], corners[1], corners[3]], image, route)
+    are_starts([southwest, northwest, southeast, northeast], image, route)
   }
 
   // At one depth, the order of paths is the order of keys.

@@ -54,6 +54,22 @@ pub proof fn stays_in_its_box(segment: Segment, spot: Spot) {
   claim segment.west() <= spot.x <= segment.east(), segment.south() <= spot.y <= segment.north()
 }
 
+pub proof fn stays_near_its_box(segment: Segment, margin: Int, spot: Spot) {
+  require passes_near(segment, margin, spot)
+  claim segment.west() - margin <= spot.x <= segment.east() + margin
+  claim segment.south() - margin <= spot.y <= segment.north() + margin
+
+  // The spot that it passes through is in its box.
+  prove every passed: Spot {
+    if passes_through(segment, passed) {
+      segment.west() <= passed.x <= segment.east()
+        and segment.south() <= passed.y <= segment.north()
+    }
+  } by {
+    stays_in_its_box(segment, passed)
+  }
+}
+
 pub spec fn have_near_spots(a: Segment, b: Segment, margin: Int) -> Bool {
   any spot: Spot { passes_through(a, spot) and passes_near(b, margin, spot) }
 }
