@@ -1,40 +1,59 @@
 # harborlines
-Tells a small chart plotter which strings of lobster traps a new string would cross, and finds a parallel shift that's clear.
+Tells a small chart plotter which strings of lobster traps a new string would cross or lie too close to, and finds a parallel shift that's clear.
 
 It packs the shared strings and a linear quadtree of them into one run of bytes, within a size that you choose. The quadtree has no pointers. It's a sorted list of squares, split where strings crowd, and each square has a gap-coded list of string numbers. Queries read those bytes in place.
 
 ## Using it
-Add it to your program with `stet add PATH/TO/THIS/FOLDER harbor/harborlines`. Your first `stet prove` then takes a minute or two longer, since it checks the conditions that the package's functions put on each other.
+Add it to your program with `stet add PATH/TO/THIS/FOLDER harbor/harborlines`. Your first `stet prove` then takes about a minute longer, since it checks the conditions that the package's functions put on each other.
 
 ```stet
-import harbor/harborlines { Segment }
+import harbor/harborlines { Gear, Segment }
 
 fn main() {
   // Ashore: index the shared strings. Each one's number is its position in the list.
-  shared = [Segment(0, 0, 100, 0), Segment(0, 20, 100, 20)]
-  bytes = copy harborlines.build(shared, max_bytes: 32 * 1024).bytes()
+  shared = [
+    Gear { string: Segment(0, 0, 100, 0) },
+    Gear { string: Segment(0, 20, 100, 20), berth: 10 },
+  ]
 
-  // Aboard: check a new string, and look for a clear place beside it.
+  bytes = copy harborlines.build_with_berths(shared, max_bytes: 32 * 1024).bytes()
+
+  // Aboard: check a new string that needs a berth of 5, and look for a place beside it.
   chart = harborlines.load(bytes)
-  proposed = Segment(90, -10, 90, 50)
-  Console.print("crosses {chart.crossings(proposed)}")  // crosses [0, 1]
-  if chart.find_clear_shift(proposed, step: 5, max_distance: 50) is some(shift) {
-    Console.print("move {shift.distance} to starboard")  // move 15 to starboard
+  proposed = Segment(90, -10, 90, 10)
+  Console.print("crosses {chart.crossings(proposed)}")  // crosses [0]
+  for neighbor in chart.too_close(proposed, berth: 5) {
+    // string 0 is 0 away, and then string 1 is 10 away
+    Console.print("string {neighbor.number} is {neighbor.gap} away")
+  }
+
+  if chart.find_shift_with_berth(proposed, berth: 5, step: 5, max_distance: 50) is some(shift) {
+    Console.print("move {shift.distance} to starboard")  // move 25 to starboard
   }
 }
 ```
 
-A string is a straight `Segment` between two points. Coordinates are any `i32`, in a unit of your choice, with x to the east and y to the north. Touching and overlapping count as crossing. `step` has to be at least 1 and `max_bytes` at least 0, or the call panics in your code, so check a number that someone typed.
+A string is a straight `Segment` between two points. Coordinates are any `i32`, in a unit of your choice, with x to the east and y to the north. Touching and overlapping count as crossing.
+
+A berth is the room that a string needs on every side, ends included, in the same unit. `Gear` is a string with its berth, which is 0 if you leave it out. Two strings are too close when the least distance between them is at most their two berths added together.
+
+A berth has to be from 0 to 1,000,000, `step` at least 1 and `max_bytes` at least 0, or the call panics in your code, so check a number that someone typed.
 
 | Call | What it does |
 |-|-|
 | `build(strings, max_bytes)` | Makes a chart. Less room makes queries slower, and never changes an answer. It fails with `TooLarge`, which says how many bytes are needed, only if the strings don't fit in a single square. |
+| `build_with_berths(shared, max_bytes)` | Does the same for a list of `Gear`. The berths count toward `max_bytes`, and none is narrowed to fit. |
 | `chart.bytes()`, `load(bytes)` | Carry a chart to the plotter. `load` fails with `Damaged`. |
 | `chart.crossings(proposed)` | Returns the numbers of the strings that it would cross, once each and in rising order. |
 | `chart.is_clear(proposed)` | Says whether it would cross none. |
 | `chart.find_clear_shift(proposed, step, max_distance)` | Tries the string where it is, and then sideways at each multiple of `step`, starboard before port. Returns the first that's clear, as the moved `string` and its `distance` (negative to port), or none. |
-| `chart.string(number)`, `string_count()`, `square_count()` | Read the chart back. |
-| `a.crosses(b)` | Tests two segments, with no chart. |
+| `chart.too_close(proposed, berth)` | Returns a `Neighbor` for each string that it would be too close to, with its `number`, its `gap` and whether it `crosses`. The gap is the least distance, rounded down, with no berth taken off. Those that cross come first, then the smaller gap, then the lower number. |
+| `chart.keeps_berth(proposed, berth)` | Says whether it would be too close to none. |
+| `chart.find_shift_with_berth(proposed, berth, step, max_distance)` | Tries the same places as `find_clear_shift`, and returns the first that keeps its berth, or none. |
+| `chart.string(number)`, `berth(number)`, `string_count()`, `square_count()` | Read the chart back. |
+| `a.crosses(b)`, `a.is_too_close(b)` | Test two segments, or two of `Gear`, with no chart. |
+
+`crossings`, `is_clear` and `find_clear_shift` ignore berths. Charts that were saved before there were berths still load, with berths of 0. A plotter from before then can load a new chart only if its berths are all 0.
 
 A chart knows only the strings that were shared, and nothing of land, depth or drift. To add or haul a string, build a new one. Its checksum catches accidents, and not forgery.
 
@@ -54,30 +73,54 @@ The budget covers the index. Building took about 100 bytes of memory a string in
 
 If many long strings share a channel or meet at one point, a query there can be slower than testing every string. It was 30 times slower in the worst trial.
 
-`find_clear_shift` can take time for every multiple of `step` up to `max_distance`, so keep that count modest. A step of 1 across the whole range of coordinates took two minutes.
+Either search for a shift can take time for every multiple of `step` up to `max_distance`, so keep that count modest. A step of 1 across the whole range of coordinates took two minutes.
+
+### With berths
+These are the same harbors, with berths of 2 to 10 m, and 5 m for the proposed string. The widest possible berth is 100 km here, which covers the whole of a smaller harbor and leaves no place to shift to. The last column is for one place, and a search for a shift tries up to 81.
+
+| Strings | Wide berths | Budget | Bytes used | `too_close` | `keeps_berth` | `find_shift_with_berth` | Testing every string |
+|-:|-|-:|-:|-:|-:|-:|-:|
+| 2,000 | None | 32 KiB | 21,613 | 1.3 µs | 0.5 µs | 3.4 µs | 5.9 µs |
+| 20,000 | None | 320 KiB | 241,879 | 1.3 µs | 0.4 µs | 2.9 µs | 55 µs |
+| 20,000 | One of 2 km | 320 KiB | 261,879 | 1.2 µs | 0.4 µs | 2.7 µs | 55 µs |
+| 20,000 | One of 100 km | 320 KiB | 274,379 | 1.3 µs | 0.02 µs | 1.4 µs | 55 µs |
+| 20,000 | 33 of 2 km | 320 KiB | 261,879 | 12 µs | 5.6 µs | 23 µs | 55 µs |
+| 20,000 | 33 of 100 km | 320 KiB | 274,379 | 340 µs | 10 µs | 12 µs | 55 µs |
+| 1,000,000 | None | 16 MiB | 13,952,346 | 2 to 4 µs | 1 µs | 4 to 6 µs | 2.7 ms |
+| 1,000,000 | One of 100 km | 16 MiB | 15,577,346 | 2 to 4 µs | 0.5 µs | 3 to 4 µs | 2.7 ms |
+
+Every berth takes as many bits as the widest does, which is at most 20, and none if they're all 0. So one very wide berth makes the chart larger, and on a tight budget leaves less room for squares.
+
+It doesn't slow a query, since a chart sets its 32 widest berths apart and tests those strings one by one. Their numbers take 4 bytes each, outside the budget. For the rest, a query looks as far around as its own berth and the widest of theirs. So if more than 32 are very wide, or your own is, a query can be slower than testing every string.
+
+`too_close` needs up to 88 bytes for each string that it reports, and 1 KiB more.
 
 ## What's proved
-These hold for all strings, coordinates and budgets, short of running out of memory. The claims are in harborlines.stet, and proved.stet follows them from `build`, through `load`, to an answer.
+These hold for all strings, coordinates, berths and budgets, short of running out of memory. The claims are in harborlines.stet, and proved.stet follows them from `build`, through `load`, to an answer.
 
 - **Crossing is exact.** `crosses` is true exactly when two segments share a point, even one between whole numbers.
-- **No crossing is missed or made up.** On a chart that `build` made, or one loaded from its bytes, `crossings` reports just the strings given to `build` that share a point with the proposed one, once each and in rising order. `is_clear` is true exactly when there are none.
+- **No crossing is missed or made up.** On a chart that was built, or one loaded from its bytes, `crossings` reports just the shared strings that share a point with the proposed one, once each and in rising order. `is_clear` is true exactly when there are none.
 - **A suggested shift crosses none of those strings,** is parallel to the proposed one and just as long, and reports a multiple of `step` that's within `max_distance`. It's the first clear one of the shifts that are to be tried, and the answer is none only if each is blocked or out of range.
+- **Too close is exact.** `is_too_close` is true exactly when some point of one string is within the two berths of some point of the other. With both berths 0, that's the same as crossing.
+- **No string that's too close is missed or made up.** On such a chart, `too_close` reports just those strings, once each and in the order above, each with its true gap and whether it crosses. `keeps_berth` is true exactly when that report is empty.
+- **A shift that's suggested with a berth is too close to none of the shared strings,** and so crosses none. It's the first such of the same shifts, and the answer is none only if each is too close to one or out of range.
 - **A shift goes at right angles, to the side and by the distance that it reports.** Its direction is right to 13 decimal places, and its x and y are each rounded by at most 0.50001. These claims are in index/shifts.stet.
-- **The index keeps to its budget and to 512 MiB,** and every string reads back as it was given. `build` succeeds whenever those allow 17 bytes a string and 52 more.
-- **The squares' lists hold at most 16 numbers a string between them,** in any chart that `build` makes, however the strings lie and however large the budget is.
+- **The index keeps to its budget and to 512 MiB,** and every string and berth reads back as it was given. `build` succeeds whenever those allow 17 bytes a string and 52 more, and `build_with_berths` whenever they allow 19 and 53.
+- **The squares' lists hold at most 16 numbers a string between them,** in any chart that's built, however the strings lie and however large the budget is.
 - **A chart that arrives whole is accepted,** and is the same chart. One that's cut short, has bytes added to its end or has any one byte changed is refused.
-- **Nothing can crash it.** `build`, `load` and the three queries always end, and neither they nor `string` can panic, even on forged bytes.
-- `is_clear` and `find_clear_shift` use no heap.
+- **Nothing can crash it.** Building, `load` and the six queries always end, and neither they nor `string` or `berth` can panic, even on forged bytes.
+- `is_clear`, `keeps_berth` and both searches for a shift use no heap.
 
 ### Where the proofs stop
-- **A forged index can hide a string.** `load` doesn't check that each string is listed in the right squares. On bytes that `build` didn't make, a reported string is still one that the chart has, and really crosses. But one may be missed, and so a shift may not be clear.
+- **A forged index can hide a string.** `load` doesn't check that each string is listed in the right squares. On bytes that this package didn't build, a reported string is still one that the chart has, and really crosses or is too close. But one may be missed, and so a shift may not be clear.
 - **Wider damage is left to the CRC-32,** which lets about one random change in four billion through. It isn't proved to be refused.
-- Nothing is proved about time, or about the memory that `build` and `crossings` use.
+- Nothing is proved about time, or about the memory that building, `load`, `crossings` and `too_close` use.
 
 ## What's only tested
-- That `build` succeeds on a smaller budget if a single square fits, and that `TooLarge` gives the least that would do.
+- That building succeeds on a smaller budget if a single square fits, and that `TooLarge` gives the least that would do.
 - That the bytes follow the format in index/layout.stet, and that `Damaged` names the right cause.
-- That crowded squares are split, fullest first. This affects only size and speed.
-- That the memory which `crossings` uses is in step with its answer.
+- That a chart whose berths are all 0 has the same bytes as before there were berths, and that one saved then still loads.
+- That crowded squares are split, fullest first, and that it's the widest berths that are set apart. These affect only size and speed.
+- That the memory which `crossings` and `too_close` use is in step with their answers.
 
-The tests also compare each query with a plain version that tests every string and uses no floats, and test/largest.stet builds, loads and queries an index of 512 MiB.
+The tests also compare each query with a plain version that tests every string and is exact, and the scripts in test/ build, load and query an index of 512 MiB, with berths and without. slow/importer.sh, which you run by hand, proves and runs the example above as an importer would.

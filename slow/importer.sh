@@ -1,0 +1,23 @@
+#!/bin/sh
+# Proves and runs README.md's example in a project of its own. An importer has neither the saved
+# proofs nor this folder's cache, so a proof that passes here can still fail there.
+set -e
+package=$(cd "$(dirname "$0")/.." && pwd)
+scratch=$(mktemp -d)
+trap 'rm -rf "$scratch"' EXIT
+export STET_CACHE="$scratch/cache"
+
+stet new "$scratch/plotter" tool empty
+cd "$scratch/plotter"
+stet add "$package" harbor/harborlines
+rm -f src/*.tests
+sed -n '/^```stet/,/^```$/p' "$package/README.md" | grep -v '^```' > src/main.stet
+stet prove
+
+stet run src/main.stet > printed.txt
+diff printed.txt - <<END
+crosses [0]
+string 0 is 0 away
+string 1 is 10 away
+move 25 to starboard
+END
