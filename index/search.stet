@@ -302,7 +302,7 @@ inline fn Walk.step(edit self) -> Bool {
 }
 
 // Squares that cover all of the route that's on the grid, in key order and perhaps with repeats.
-fn starting_squares(image: Image, route: Route) -> [Square; 4]? {
+inline fn starting_squares(image: Image, route: Route) -> [Square; 4]? {
   claim if result is some(starts) {
     are_starts(starts, image, route)
   } else {
