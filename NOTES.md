@@ -13,6 +13,8 @@ None.
 7. I'm told, once, of every string that mine would be too close to, and of no other, however narrowly it misses.
 8. A shift suggested with a berth is too close to no recorded string.
 9. Every berth comes back as it was shared, in a chart that fits my plotter.
+10. When I give a spacing, a suggestion starts on a mark.
+11. When I give no spacing, or a spacing of 1, every answer is as it was before there were spacings.
 
 ## Other rules
 - A string is straight. A bent one is shared as legs, each with its own number.
@@ -22,8 +24,11 @@ None.
 - A report of strings that are too close has those that cross first, then the smaller gap, then the lower number. A gap is rounded down, and has no berth taken off.
 - A chart whose berths are all 0 has the same bytes as before there were berths. A plotter from before then refuses any other, as being in another version of the format.
 - A string may have no length, as a single trap does. For shifting, it's taken to head north.
-- A shift's x and y are each rounded to a whole number, so the string can land up to 0.71 of a unit from where its distance says, even past `max_distance`. It's the rounded string that's tested and returned.
-- A shift that would put an end outside the 32-bit range is skipped. Its berth may reach outside that range.
+- A shift's x and y are each rounded to a whole number, so the string can land up to 0.71 of a unit from where its distance says, even past `max_distance`. It's the rounded string that's tested and returned, or that goes to its mark.
+- A spacing is a whole number from 1 to 1,000,000, and one outside that range is the caller's mistake. A mark is a point whose x and y are both multiples of it, counted from (0,0).
+- With a spacing, each shift, even one of 0, goes on until the string starts at the nearest mark. A tie goes east or north. The distance that's reported and limited is still the multiple of `step`.
+- It's the string on its mark that has to be clear or keep its berth, by rules 4 and 8. Whether it would have before it went there doesn't matter.
+- A shift that would put an end outside the 32-bit range, before or after it goes to its mark, is skipped. Its berth may reach outside that range.
 - A search for a shift never gives up early, even if it has billions of steps to try.
 - A shift may pass over recorded strings to reach clear bottom, and a gap that's narrower than `step` may be stepped over.
 - `crossings`, `is_clear` and `find_clear_shift` ignore berths, even on a chart that has them. For those, clear means not touching, so a suggestion can lie very near another string.
