@@ -11,7 +11,7 @@ import ./index/geometry { share_a_point }
 import ./index/image { Image, is_damaged_copy }
 import ./index/neighbors { has_no_repeats, is_reported_before }
 import ./index/search
-import ./index/shifts { is_tried_before, shifted }
+import ./index/shifts { is_tried_before, placed }
 
 pub type Point = geometry.Point
 pub type Segment = geometry.Segment
@@ -20,6 +20,7 @@ pub type Gear = berths.Gear
 pub type Neighbor = neighbors.Neighbor
 pub type Shift = shifts.Shift
 pub type Step = shifts.Step
+pub type Spacing = shifts.Spacing
 pub type TooLarge = image.TooLarge
 pub type Damaged = image.Damaged
 
@@ -182,7 +183,15 @@ pub fn Chart.is_clear(self, proposed: Segment) -> Bool {
 // The nearest clear place for the proposed string, or none if every shift that's tried is blocked.
 // It tries the string where it is, and then each multiple of step up to max_distance, to starboard
 // and then to port. A shift is at right angles to the string, rounded to whole coordinates.
-pub fn Chart.find_clear_shift(self, proposed: Segment, step: Step, max_distance: u32) -> Shift? {
+// With a spacing, each shift, even one of 0, is moved to start at the nearest mark, and is tested
+// there. A mark is a point whose x and y are both multiples of the spacing.
+pub fn Chart.find_clear_shift(
+  self,
+  proposed: Segment,
+  step: Step,
+  max_distance: u32,
+  spacing: Spacing = 1,
+) -> Shift? {
   claim never panics
   claim terminates
   claim never allocates
@@ -192,16 +201,16 @@ pub fn Chart.find_clear_shift(self, proposed: Segment, step: Step, max_distance:
 
   // It's one of the shifts that are to be tried, and no clear one comes before it.
   claim if result is some(shift) {
-    shift.distance % step == 0 and shifted(proposed, shift.distance) == shift.string
+    shift.distance % step == 0 and placed(proposed, shift.distance, spacing) == shift.string
   }
 
   claim every steps in -Int(max_distance / step)..=Int(max_distance / step) {
-    if shifted(proposed, steps * step) is some(string) and @crosses_nothing(string) {
+    if placed(proposed, steps * step, spacing) is some(string) and @crosses_nothing(string) {
       result is some(shift) and not is_tried_before(steps * step, shift.distance)
     }
   }
 
-  shifts.find_clear(@image, proposed, :cross_nothing, step, max_distance)
+  shifts.find_clear(@image, proposed, :cross_nothing, step, max_distance, spacing)
 }
 
 // The strings that the proposed one would be too close to, if it had this berth. Those that it
@@ -245,13 +254,15 @@ pub fn Chart.keeps_berth(self, proposed: Segment, berth: Berth) -> Bool {
 }
 
 // The nearest place where the proposed string keeps its berth, or none. It tries the same shifts as
-// `find_clear_shift`, in the same order. The berth may reach outside the range of coordinates.
+// `find_clear_shift`, in the same order and on the same marks. The berth may reach outside the
+// range of coordinates.
 pub fn Chart.find_shift_with_berth(
   self,
   proposed: Segment,
   berth: Berth,
   step: Step,
   max_distance: u32,
+  spacing: Spacing = 1,
 ) -> Shift? {
   claim never panics
   claim terminates
@@ -264,16 +275,17 @@ pub fn Chart.find_shift_with_berth(
 
   // It's one of the shifts that are to be tried, and none that keeps the berth comes before it.
   claim if result is some(shift) {
-    shift.distance % step == 0 and shifted(proposed, shift.distance) == shift.string
+    shift.distance % step == 0 and placed(proposed, shift.distance, spacing) == shift.string
   }
 
   claim every steps in -Int(max_distance / step)..=Int(max_distance / step) {
-    if shifted(proposed, steps * step) is some(string) and @is_too_close_to_nothing(string, berth) {
+    if placed(proposed, steps * step, spacing) is some(string)
+        and @is_too_close_to_nothing(string, berth) {
       result is some(shift) and not is_tried_before(steps * step, shift.distance)
     }
   }
 
-  shifts.find_clear(@image, proposed, :keep_berth(berth), step, max_distance)
+  shifts.find_clear(@image, proposed, :keep_berth(berth), step, max_distance, spacing)
 }
 
 // Both ends have moved by the same amount, so the string has kept its heading and its length.

@@ -9,6 +9,9 @@ import ./search { Rule }
 
 pub type Step = u32 where it >= 1
 
+// A mark is a point whose x and y are both multiples of the spacing. At 1, every point is a mark.
+pub type Spacing = Int where 1 <= it <= 1_000_000
+
 // The distance is positive to starboard, which is to the right as you go from the string's start to
 // its end, with x to the east and y to the north.
 pub data Shift { distance: Int, string: Segment }
@@ -25,15 +28,27 @@ pub spec fn shifted(string: Segment, distance: Int) -> Segment? {
   if distance > 0 { moved(string, dx, dy) } else { moved(string, -dx, -dy) }
 }
 
+// The shifted string once it has gone to its mark, or none if an end would be out of range before
+// or after that.
+pub spec fn placed(string: Segment, distance: Int, spacing: Spacing) -> Segment? {
+  to_mark(try shifted(string, distance), spacing)
+}
+
 // Shifts are tried from the nearest out, and starboard before port.
 pub spec fn is_tried_before(a: Int, b: Int) -> Bool {
   a.abs() < b.abs() or (a.abs() == b.abs() and a > b)
 }
 
-spec fn is_free(image: Image, proposed: Segment, rule: Rule, distance: Int) -> Bool {
+spec fn is_free(
+  image: Image,
+  proposed: Segment,
+  rule: Rule,
+  distance: Int,
+  spacing: Spacing,
+) -> Bool {
   opaque
 
-  shifted(proposed, distance) is some(string) and search.is_unblocked(image, string, rule)
+  placed(proposed, distance, spacing) is some(string) and search.is_unblocked(image, string, rule)
 }
 
 // This and its search are inlined, so that each rule gets code of its own.
@@ -43,11 +58,12 @@ pub inline fn find_clear(
   rule: Rule,
   step: Step,
   max_distance: u32,
+  spacing: Spacing,
 ) -> Shift? {
   spec most = Int(max_distance / step)
 
   proved require image.is_well_formed()
-  claim if result is some(shift) { shifted(proposed, shift.distance) == shift.string }
+  claim if result is some(shift) { placed(proposed, shift.distance, spacing) == shift.string }
   claim if result is some(shift) {
     shift.distance % step == 0 and shift.distance.abs() <= max_distance
   }
@@ -57,35 +73,41 @@ pub inline fn find_clear(
   }
 
   claim every steps in -most..=most {
-    if is_free(image, proposed, rule, steps * step) {
+    if is_free(image, proposed, rule, steps * step, spacing) {
       result is some(shift) and not is_tried_before(steps * step, shift.distance)
     }
   }
 
-  var starboard_blocker = search.find_blocker(image, proposed, rule)
-    else return Shift { distance: 0, string: proposed }
+  var starboard_blocker: Gear? = none
+  if clear_place(image, proposed, rule, spacing, edit starboard_blocker) is some(string) {
+    return Shift { distance: 0, string }
+  }
 
   var port_blocker = copy starboard_blocker
   direction = starboard_of(proposed)
   for count in 1..=Int(max_distance / step) {
     // A blocker is always a recorded string, so a shift that it rules out really is blocked.
-    invariant search.is_recorded(image, starboard_blocker), search.is_recorded(image, port_blocker)
-    invariant every steps in 1 - count..count { not is_free(image, proposed, rule, steps * step) }
+    invariant is_none_or_recorded(image, starboard_blocker),
+      is_none_or_recorded(image, port_blocker)
+    invariant every steps in 1 - count..count {
+      not is_free(image, proposed, rule, steps * step, spacing)
+    }
 
     distance = count * step
     dx = part_of(u32(distance), direction.x)
     dy = part_of(u32(distance), direction.y)
     to_starboard = moved(proposed, dx, dy)
-    if to_starboard is some(string) and is_clear(image, string, rule, edit starboard_blocker) {
+    if clear_place(image, to_starboard, rule, spacing, edit starboard_blocker) is some(string) {
       return Shift { distance, string }
     }
 
     to_port = moved(proposed, -dx, -dy)
-    if to_port is some(string) and is_clear(image, string, rule, edit port_blocker) {
+    if clear_place(image, to_port, rule, spacing, edit port_blocker) is some(string) {
       return Shift { distance: -distance, string }
     }
 
-    // Both sides have run out of coordinates.
+    // Both sides have run out of coordinates. It isn't enough that their marks have, since a
+    // farther shift may go to a mark that's in range.
     if to_starboard is none and to_port is none {
       prove every steps in count..=most {
         shifted(proposed, steps * step) is none and shifted(proposed, -steps * step) is none
@@ -100,16 +122,35 @@ pub inline fn find_clear(
   none
 }
 
+spec fn is_none_or_recorded(image: Image, blocker: Gear?) -> Bool {
+  if blocker is some(gear) { search.is_recorded(image, gear) }
+}
+
+// The shifted string on its mark, if it's in range and clear there. It goes to the mark before it's
+// tested, since that move could lay it across another.
+inline fn clear_place(
+  image: Image,
+  shift: Segment?,
+  rule: Rule,
+  spacing: Spacing,
+  edit blocker: Gear?,
+) -> Segment? {
+  proved require image.is_well_formed(), is_none_or_recorded(image, blocker)
+
+  string = try to_mark(try shift, spacing)
+  if is_clear(image, string, rule, edit blocker) { string } else { none }
+}
+
 // What blocked the last shift on a side usually blocks the next, so it's tried before any search.
-inline fn is_clear(image: Image, string: Segment, rule: Rule, edit blocker: Gear) -> Bool {
-  proved require image.is_well_formed(), search.is_recorded(image, blocker)
-  claim search.is_recorded(image, blocker)
+inline fn is_clear(image: Image, string: Segment, rule: Rule, edit blocker: Gear?) -> Bool {
+  proved require image.is_well_formed(), is_none_or_recorded(image, blocker)
+  claim is_none_or_recorded(image, blocker)
   claim if search.is_unblocked(image, string, rule) { result }
   claim if result and image.is_complete() { search.is_unblocked(image, string, rule) }
 
-  if search.is_blocker(blocker, string, rule) { return false }
-  blocker = search.find_blocker(image, string, rule) else return true
-  false
+  if blocker is some(gear) and search.is_blocker(gear, string, rule) { return false }
+  blocker = search.find_blocker(image, string, rule)
+  blocker is none
 }
 
 // A vector of length 1. Floats only choose which shifts to try, and each is then tested exactly.
@@ -151,6 +192,22 @@ fn part_of(distance: u32, fraction: F64) -> Offset {
   offset = (fraction * F64(distance)).round()
   prove offset.abs() <= 1e10
   offset.to_int() else never
+}
+
+// The string moved so that it starts at the nearest mark, or none if an end would be out of range.
+inline fn to_mark(string: Segment, spacing: Spacing) -> Segment? {
+  // This spares a search with no spacing two divisions at each place.
+  if spacing == 1 { return string }
+  moved(string, offset_to_mark(string.start.x, spacing), offset_to_mark(string.start.y, spacing))
+}
+
+// How far it is to the nearest multiple of the spacing, or to the higher if two are as near.
+fn offset_to_mark(coordinate: i32, spacing: Spacing) -> Offset {
+  claim (coordinate + result) % spacing == 0
+  claim -spacing < 2 * result <= spacing
+
+  past = Int(coordinate).floor_mod(spacing)
+  if 2 * past < spacing { -past } else { spacing - past }
 }
 
 // Both ends move alike, so rounding can't turn the string or change its length. Returns none if an

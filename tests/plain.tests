@@ -42,6 +42,20 @@ pub fn shifted(segment: Segment, distance: Int) -> Segment? {
   Segment { start, end }
 }
 
+// The segment moved to start at the nearest of the marks around it, with a tie going east or north.
+pub fn on_mark(segment: Segment, spacing: Int) -> Segment? {
+  dx = nearest_multiple(segment.start.x, spacing) - segment.start.x
+  dy = nearest_multiple(segment.start.y, spacing) - segment.start.y
+  start = Point { x: try i32.of(segment.start.x + dx), y: try i32.of(segment.start.y + dy) }
+  end = Point { x: try i32.of(segment.end.x + dx), y: try i32.of(segment.end.y + dy) }
+  Segment { start, end }
+}
+
+fn nearest_multiple(number: Int, spacing: Int) -> Int {
+  around = [-1, 0, 1].map(i => (number / spacing + i) * spacing)
+  around.min_by(multiple => ((multiple - number).abs(), -multiple)) else panic("there are three")
+}
+
 // The whole number that's nearest to numerator / sqrt(square).
 fn over_root(numerator: i128, square: i128) -> Int {
   var nearest = 0
