@@ -196,6 +196,7 @@ pub fn Chart.find_clear_shift(
   claim terminates
   claim never allocates
   claim if result is some(shift) { is_parallel_copy(shift.string, proposed) }
+  claim if result is some(shift) { is_mark(shift.string.start, spacing) }
   claim if result is some(shift) { -Int(max_distance) <= shift.distance <= max_distance }
   claim if result is some(shift) and @is_complete() { @crosses_nothing(shift.string) }
 
@@ -268,6 +269,7 @@ pub fn Chart.find_shift_with_berth(
   claim terminates
   claim never allocates
   claim if result is some(shift) { is_parallel_copy(shift.string, proposed) }
+  claim if result is some(shift) { is_mark(shift.string.start, spacing) }
   claim if result is some(shift) { -Int(max_distance) <= shift.distance <= max_distance }
   claim if result is some(shift) and @is_complete() {
     @is_too_close_to_nothing(shift.string, berth)
@@ -286,6 +288,10 @@ pub fn Chart.find_shift_with_berth(
   }
 
   shifts.find_clear(@image, proposed, :keep_berth(berth), step, max_distance, spacing)
+}
+
+pub spec fn is_mark(point: Point, spacing: Spacing) -> Bool {
+  Int(point.x) % spacing == 0 and Int(point.y) % spacing == 0
 }
 
 // Both ends have moved by the same amount, so the string has kept its heading and its length.

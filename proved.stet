@@ -1,10 +1,13 @@
 // The rules from end to end, in terms of the strings that the crews shared: a chart is built
 // ashore, and its bytes are loaded and queried aboard. Nothing here is compiled.
 
-import ./harborlines { Chart, Gear, Segment, Step, build, build_with_berths, load }
+import ./harborlines {
+  Chart, Gear, Segment, Spacing, Step, build, build_with_berths, is_mark, is_parallel_copy, load,
+}
 import ./index/berths { are_too_close }
 import ./index/geometry { Fractions, share_a_point }
 import ./index/neighbors { has_no_repeats }
+import ./index/shifts { is_tried_before, placed, shifted }
 
 // I'm told of every string that mine would cross, and of no other.
 pub proof fn crossings_are_exact(shared: [Segment], max_bytes: Size, mine: Segment) {
@@ -30,9 +33,10 @@ pub proof fn a_suggestion_tangles_nothing(
   mine: Segment,
   step: Step,
   max_distance: u32,
+  spacing: Spacing,
 ) {
   claim if build(shared, max_bytes) returns built {
-    if load(built.bytes()).find_clear_shift(mine, step, max_distance) is some(shift) {
+    if load(built.bytes()).find_clear_shift(mine, step, max_distance, spacing) is some(shift) {
       every string in shared { not share_a_point(string, shift.string) }
     }
   }
@@ -81,10 +85,12 @@ pub proof fn a_suggestion_crowds_nobody(
   mine: Gear,
   step: Step,
   max_distance: u32,
+  spacing: Spacing,
 ) {
   claim if build_with_berths(shared, max_bytes) returns built {
     aboard = load(built.bytes())
-    if aboard.find_shift_with_berth(mine.string, mine.berth, step, max_distance) is some(shift) {
+    if aboard.find_shift_with_berth(mine.string, mine.berth, step, max_distance, spacing)
+        is some(shift) {
       every theirs in shared {
         not are_too_close(theirs, Gear { ..mine, string: shift.string })
           and not share_a_point(theirs.string, shift.string)
@@ -116,4 +122,62 @@ pub proof fn crossings_ignore_berths(shared: [Gear], max_bytes: Size, mine: Segm
 // With both berths 0, being too close is the same as crossing.
 pub proof fn no_berths_is_crossing(a: Segment, b: Segment) {
   claim are_too_close(Gear { string: a }, Gear { string: b }) == share_a_point(a, b)
+}
+
+// A place is the shifted string, moved to start at the nearest mark, with a tie going east or
+// north. It's skipped only if an end would be out of range, before or after that move.
+pub proof fn a_place_is_on_the_nearest_mark(mine: Segment, distance: Int, spacing: Spacing) {
+  spec place = placed(mine, distance, spacing)
+
+  claim if place is some(after) {
+    shifted(mine, distance) is some(before) and is_on_nearest_mark(after, before, spacing)
+  }
+
+  claim every after: Segment {
+    if shifted(mine, distance) is some(before) and is_on_nearest_mark(after, before, spacing) {
+      place == after
+    }
+  }
+}
+
+spec fn is_on_nearest_mark(after: Segment, before: Segment, spacing: Spacing) -> Bool {
+  is_parallel_copy(after, before)
+    and is_mark(after.start, spacing)
+    and -spacing < 2 * (Int(after.start.x) - before.start.x) <= spacing
+    and -spacing < 2 * (Int(after.start.y) - before.start.y) <= spacing
+}
+
+// With no spacing, nothing is moved to a mark, and I get the first shift that's clear.
+pub proof fn no_spacing_gives_the_first_clear_shift(
+  chart: Chart,
+  mine: Segment,
+  step: Step,
+  max_distance: u32,
+) {
+  spec answer = chart.find_clear_shift(mine, step, max_distance)
+
+  claim if answer is some(shift) { shifted(mine, shift.distance) == shift.string }
+  claim every steps in -Int(max_distance / step)..=Int(max_distance / step) {
+    if shifted(mine, steps * step) is some(string) and chart.crosses_nothing(string) {
+      answer is some(shift) and not is_tried_before(steps * step, shift.distance)
+    }
+  }
+}
+
+// The same goes for the search with a berth.
+pub proof fn no_spacing_gives_the_first_shift_with_berth(
+  chart: Chart,
+  mine: Gear,
+  step: Step,
+  max_distance: u32,
+) {
+  spec answer = chart.find_shift_with_berth(mine.string, mine.berth, step, max_distance)
+
+  claim if answer is some(shift) { shifted(mine.string, shift.distance) == shift.string }
+  claim every steps in -Int(max_distance / step)..=Int(max_distance / step) {
+    if shifted(mine.string, steps * step) is some(string)
+        and chart.is_too_close_to_nothing(string, mine.berth) {
+      answer is some(shift) and not is_tried_before(steps * step, shift.distance)
+    }
+  }
 }
