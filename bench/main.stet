@@ -63,6 +63,11 @@ fn measure(string_count: Size, max_bytes: Size) {
       proposals,
       proposed => chart.find_clear_shift(proposed, step: 50, max_distance: 2_000),
     )
+    bench.time(
+      "shift to a mark",
+      proposals,
+      proposed => chart.find_clear_shift(proposed, step: 50, max_distance: 2_000, spacing: 100),
+    )
   })
 
   Console.print(report.text())
@@ -93,6 +98,17 @@ fn measure_berths(string_count: Size, max_bytes: Size, wide: [Berth] = []) {
       "shift",
       proposals,
       proposed => chart.find_shift_with_berth(proposed, berth: 50, step: 50, max_distance: 2_000),
+    )
+    bench.time(
+      "shift to a mark",
+      proposals,
+      proposed => chart.find_shift_with_berth(
+        proposed,
+        berth: 50,
+        step: 50,
+        max_distance: 2_000,
+        spacing: 100,
+      ),
     )
   })
 

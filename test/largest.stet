@@ -36,4 +36,10 @@ fn main() {
   last = most_strings - 1
   proposed = Segment(0, i32(last - 1), 0, highest)
   insist(chart.crossings(proposed) == [u32(last - 1), u32(last)], "the last strings are found")
+
+  // The last string is at y = 32,786,005, and 32,500,000 is the first start whose mark is past it.
+  heading_west = Segment(0, 32_000_000, -9, 32_000_000)
+  shift = chart.find_clear_shift(heading_west, 100_000, 1_000_000, spacing: 1_000_000)
+  insist(shift?.distance == 500_000, "the first shift whose mark is clear is taken")
+  insist(shift?.string == Segment(0, 33_000_000, -9, 33_000_000), "it starts on that mark")
 }

@@ -51,4 +51,9 @@ fn main() {
 
   shift = chart.find_shift_with_berth(proposed, 1_000_000, step: 1, max_distance: 5)
   insist(shift?.distance == -1, "one step to port is enough")
+
+  // The last string is at y = 28,443,488, so the mark at 30,000,000 is too close to it.
+  heading_west = Segment(0, 30_490_000, -9, 30_490_000)
+  marked = chart.find_shift_with_berth(heading_west, 1_000_000, 10_000, 50_000, spacing: 1_000_000)
+  insist(marked?.string == Segment(0, 31_000_000, -9, 31_000_000), "the next mark keeps its berth")
 }
