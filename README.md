@@ -30,6 +30,12 @@ fn main() {
   if chart.find_shift_with_berth(proposed, berth: 5, step: 5, max_distance: 50) is some(shift) {
     Console.print("move {shift.distance} to starboard")  // move 25 to starboard
   }
+
+  // Ask for a start on round figures, which here are multiples of 10.
+  rounded = chart.find_shift_with_berth(proposed, berth: 5, step: 5, max_distance: 50, spacing: 10)
+  if rounded?.string.start is some(start) {
+    Console.print("start at ({start.x}, {start.y})")  // start at (120, -10)
+  }
 }
 ```
 
@@ -37,7 +43,7 @@ A string is a straight `Segment` between two points. Coordinates are any `i32`, 
 
 A berth is the room that a string needs on every side, ends included, in the same unit. `Gear` is a string with its berth, which is 0 if you leave it out. Two strings are too close when the least distance between them is at most their two berths added together.
 
-A berth has to be from 0 to 1,000,000, `step` at least 1 and `max_bytes` at least 0, or the call panics in your code, so check a number that someone typed.
+A berth has to be from 0 to 1,000,000, `spacing` from 1 to 1,000,000, `step` at least 1 and `max_bytes` at least 0, or the call panics in your code, so check a number that someone typed.
 
 | Call | What it does |
 |-|-|
@@ -46,10 +52,10 @@ A berth has to be from 0 to 1,000,000, `step` at least 1 and `max_bytes` at leas
 | `chart.bytes()`, `load(bytes)` | Carry a chart to the plotter. `load` fails with `Damaged`. |
 | `chart.crossings(proposed)` | Returns the numbers of the strings that it would cross, once each and in rising order. |
 | `chart.is_clear(proposed)` | Says whether it would cross none. |
-| `chart.find_clear_shift(proposed, step, max_distance)` | Tries the string where it is, and then sideways at each multiple of `step`, starboard before port. Returns the first that's clear, as the moved `string` and its `distance` (negative to port), or none. |
+| `chart.find_clear_shift(proposed, step, max_distance, spacing)` | Tries the string where it is, and then sideways at each multiple of `step`, starboard before port. Returns the first that's clear, as the moved `string` and its `distance` (negative to port), or none. You can leave out `spacing`, which is explained below. |
 | `chart.too_close(proposed, berth)` | Returns a `Neighbor` for each string that it would be too close to, with its `number`, its `gap` and whether it `crosses`. The gap is the least distance, rounded down, with no berth taken off. Those that cross come first, then the smaller gap, then the lower number. |
 | `chart.keeps_berth(proposed, berth)` | Says whether it would be too close to none. |
-| `chart.find_shift_with_berth(proposed, berth, step, max_distance)` | Tries the same places as `find_clear_shift`, and returns the first that keeps its berth, or none. |
+| `chart.find_shift_with_berth(proposed, berth, step, max_distance, spacing)` | Tries the same places as `find_clear_shift`, and returns the first that keeps its berth, or none. |
 | `chart.string(number)`, `berth(number)`, `string_count()`, `square_count()` | Read the chart back. |
 | `a.crosses(b)`, `a.is_too_close(b)` | Test two segments, or two of `Gear`, with no chart. |
 
@@ -58,6 +64,13 @@ A berth has to be from 0 to 1,000,000, `step` at least 1 and `max_bytes` at leas
 A chart knows only the strings that were shared, and nothing of land, depth or drift. To add or haul a string, build a new one. Its checksum catches accidents, and not forgery.
 
 demo/main.stet is a longer example, which `stet build demo/main.stet -o tmp/demo` builds. index/layout.stet describes the format.
+
+### Starting on round figures
+Give either search a `spacing`, in the unit of the coordinates, and its suggestion starts on a *mark*. That's a point whose x and y are both multiples of the spacing, counted from (0,0). In decimeters, a spacing of 100 gives a start that you can read off a screen that shows 10 m. With no spacing, or a spacing of 1, every point is a mark and nothing more is moved.
+
+The same shifts are tried, in the same order. Each is moved, whole, to start at the nearest mark, with a tie going east or north, and it's there that it has to be clear or keep its berth. It's skipped if an end would be out of range, before or after that move. The string keeps its heading and length, so its far end needn't be on a mark.
+
+`distance` is still the multiple of `step`, and `max_distance` still limits that. The move to the mark adds up to half the spacing along each axis, so **set your string where the suggestion's `string` says, and don't steer by `distance`.** That goes for a distance of 0 too: it says that the nearest mark is clear, and not that your string is clear where you proposed it. And a string that is clear there may get a longer shift, or none, if its mark isn't.
 
 ## Size and speed
 These are from bench/main.stet, on one core of an x86-64 server. Its strings are 50 to 300 m long, in decimeters, and its queries fall where they're crowded. The sizes include the strings, which would take 16 bytes each unpacked.
@@ -73,7 +86,7 @@ The budget covers the index. Building took about 100 bytes of memory a string in
 
 If many long strings share a channel or meet at one point, a query there can be slower than testing every string. It was 30 times slower in the worst trial.
 
-Either search for a shift can take time for every multiple of `step` up to `max_distance`, so keep that count modest. A step of 1 across the whole range of coordinates took two minutes.
+Either search for a shift can take time for every multiple of `step` up to `max_distance`, so keep that count modest. A step of 1 across the whole range of coordinates took two minutes. A spacing added up to a tenth to most searches in these trials, and 0.6 µs to one that tried every place.
 
 ### With berths
 These are the same harbors, with berths of 2 to 10 m, and 5 m for the proposed string. The widest possible berth is 100 km here, which covers the whole of a smaller harbor and leaves no place to shift to. The last column is for one place, and a search for a shift tries up to 81.
@@ -104,7 +117,9 @@ These hold for all strings, coordinates, berths and budgets, short of running ou
 - **Too close is exact.** `is_too_close` is true exactly when some point of one string is within the two berths of some point of the other. With both berths 0, that's the same as crossing.
 - **No string that's too close is missed or made up.** On such a chart, `too_close` reports just those strings, once each and in the order above, each with its true gap and whether it crosses. `keeps_berth` is true exactly when that report is empty.
 - **A shift that's suggested with a berth is too close to none of the shared strings,** and so crosses none. It's the first such of the same shifts, and the answer is none only if each is too close to one or out of range.
-- **A shift goes at right angles, to the side and by the distance that it reports.** Its direction is right to 13 decimal places, and its x and y are each rounded by at most 0.50001. These claims are in index/shifts.stet.
+- **With a spacing, a suggestion starts on a mark,** which is the nearest to where its shift would have started, with a tie going east or north. What's said above of either search holds for every spacing, of the strings on their marks.
+- **With no spacing, or a spacing of 1, nothing is moved to a mark,** and the answer is the first of the shifts themselves that's clear or keeps its berth.
+- **A shift goes at right angles, to the side and by the distance that it reports,** before it goes to any mark. Its direction is right to 13 decimal places, and its x and y are each rounded by at most 0.50001. These claims are in index/shifts.stet.
 - **The index keeps to its budget and to 512 MiB,** and every string and berth reads back as it was given. `build` succeeds whenever those allow 17 bytes a string and 52 more, and `build_with_berths` whenever they allow 19 and 53.
 - **The squares' lists hold at most 16 numbers a string between them,** in any chart that's built, however the strings lie and however large the budget is.
 - **A chart that arrives whole is accepted,** and is the same chart. One that's cut short, has bytes added to its end or has any one byte changed is refused.

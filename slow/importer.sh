@@ -20,4 +20,5 @@ crosses [0]
 string 0 is 0 away
 string 1 is 10 away
 move 25 to starboard
+start at (120, -10)
 END
