@@ -109,21 +109,21 @@ It doesn't slow a query, since a chart sets its 32 widest berths apart and tests
 `too_close` needs up to 88 bytes for each string that it reports, and 1 KiB more.
 
 ## What's proved
-These hold for all strings, coordinates, berths and budgets, short of running out of memory. The claims are in harborlines.stet, and proved.stet follows them from `build`, through `load`, to an answer.
+These hold for all strings, coordinates, berths, spacings and budgets, short of running out of memory. What's said of a query's answer is for a chart that this package built, or one loaded from its bytes. Most of the claims are in harborlines.stet, and proved.stet follows them from `build`, through `load`, to an answer.
 
 - **Crossing is exact.** `crosses` is true exactly when two segments share a point, even one between whole numbers.
-- **No crossing is missed or made up.** On a chart that was built, or one loaded from its bytes, `crossings` reports just the shared strings that share a point with the proposed one, once each and in rising order. `is_clear` is true exactly when there are none.
-- **A suggested shift crosses none of those strings,** is parallel to the proposed one and just as long, and reports a multiple of `step` that's within `max_distance`. It's the first clear one of the shifts that are to be tried, and the answer is none only if each is blocked or out of range.
-- **Too close is exact.** `is_too_close` is true exactly when some point of one string is within the two berths of some point of the other. With both berths 0, that's the same as crossing.
-- **No string that's too close is missed or made up.** On such a chart, `too_close` reports just those strings, once each and in the order above, each with its true gap and whether it crosses. `keeps_berth` is true exactly when that report is empty.
-- **A shift that's suggested with a berth is too close to none of the shared strings,** and so crosses none. It's the first such of the same shifts, and the answer is none only if each is too close to one or out of range.
-- **With a spacing, a suggestion starts on a mark,** which is the nearest to where its shift would have started, with a tie going east or north. What's said above of either search holds for every spacing, of the strings on their marks.
-- **With no spacing, or a spacing of 1, nothing is moved to a mark,** and the answer is the first of the shifts themselves that's clear or keeps its berth.
-- **A shift goes at right angles, to the side and by the distance that it reports,** before it goes to any mark. Its direction is right to 13 decimal places, and its x and y are each rounded by at most 0.50001. These claims are in index/shifts.stet.
+- **No crossing is missed or made up.** `crossings` reports just the shared strings that the proposed one crosses, once each and in rising order. `is_clear` is true exactly when there are none.
+- **Too close is exact.** `is_too_close` is true exactly when the least distance between two strings is at most their berths added together. With both berths 0, that's the same as crossing.
+- **No string that's too close is missed or made up.** `too_close` reports just those strings, once each and in the order above, each with its gap and whether it crosses. `keeps_berth` is true exactly when that report is empty.
+- **A suggested string crosses no shared string,** and is parallel to the proposed one and just as long. One from `find_shift_with_berth` is also too close to none.
+- **A search suggests the first place that's clear, or that keeps its berth.** It has one place for each multiple of `step` within `max_distance`, from 0 outward, starboard before port. The answer is none only if each is blocked or out of range. There may still be room between those places.
+- **A shift goes at right angles, to the side and by the distance that it reports,** before it goes to any mark. Its direction is right to 13 decimal places, and then its x and y are each rounded by at most 0.50001. A string of no length is taken to head north. These claims are in index/shifts.stet.
+- **With a spacing, a suggestion starts on the mark nearest to its shift's start,** with a tie going east or north. Each place is tested on its mark, and only there. The move to the mark isn't counted in `distance`, and can take the string past `max_distance`.
+- **With no spacing, or a spacing of 1, nothing is moved to a mark.**
 - **The index keeps to its budget and to 512 MiB,** and every string and berth reads back as it was given. `build` succeeds whenever those allow 17 bytes a string and 52 more, and `build_with_berths` whenever they allow 19 and 53.
-- **The squares' lists hold at most 16 numbers a string between them,** in any chart that's built, however the strings lie and however large the budget is.
+- **A string is listed in at most 16 squares on average,** in any chart that's built, however the strings lie and however large the budget is.
 - **A chart that arrives whole is accepted,** and is the same chart. One that's cut short, has bytes added to its end or has any one byte changed is refused.
-- **Nothing can crash it.** Building, `load` and the six queries always end, and neither they nor `string` or `berth` can panic, even on forged bytes.
+- **No strings or bytes can crash it.** Building, `load` and the six queries always end, and neither they nor `string` or `berth` can panic, even on forged bytes. A berth, `spacing`, `step` or `max_bytes` that's out of range still panics, in your code.
 - `is_clear`, `keeps_berth` and both searches for a shift use no heap.
 
 ### Where the proofs stop
