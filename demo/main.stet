@@ -1,5 +1,5 @@
 // A skipper checks a new string against those that the harbor has shared. One unit is a meter.
-import harborlines { Chart, Segment }
+import harborlines { Chart, Segment, Spacing }
 
 data Shared { boat: Text, string: Segment }
 
@@ -14,13 +14,13 @@ fn describe(string: Segment) -> Text {
   "({string.start.x}, {string.start.y}) to ({string.end.x}, {string.end.y})"
 }
 
-fn advise(chart: Chart, proposed: Segment) {
+fn advise(chart: Chart, proposed: Segment, spacing: Spacing = 1) {
   Console.print("Setting from {describe(proposed)}:")
   for number in chart.crossings(proposed) {
     Console.print("  It would cross string {number}, set by {shared[number].boat}.")
   }
 
-  match chart.find_clear_shift(proposed, step: 10, max_distance: 100) {
+  match chart.find_clear_shift(proposed, step: 10, max_distance: 100, spacing) {
     none => Console.print("  No shift of up to 100 m is clear.")
     some(shift) if shift.distance == 0 => Console.print("  It's clear.")
     some(shift) => {

@@ -18,3 +18,23 @@ test "the demo finds a clear string, one that can move, and one that can't" {
     "  No shift of up to 100 m is clear.",
   ]
 }
+
+// The last line of the advice, in a harbor that has just one string.
+fn verdict(recorded: Segment, proposed: Segment, spacing: Spacing) -> Text {
+  var stdout = FakeStdout.new()
+  with Console = edit stdout {
+    advise(harborlines.build([recorded], 4096), proposed, spacing)
+  }
+
+  stdout.out.utf8_lossy().lines().last()?.trim() else panic("there's always advice")
+}
+
+test "a string that's on top of another is told to move to its mark" {
+  string = Segment(12, 0, 12, 100)
+  expect verdict(string, string, 10) == "Move 2 m west, to port: (10, 0) to (10, 100)."
+}
+
+test "a shift to port whose mark lies to starboard is told to go to starboard" {
+  expect verdict(Segment(0, 0, 400, 100), Segment(-49, 30, 351, 130), 100)
+    == "Move 51 m west and 30 m south, to starboard: (-100, 0) to (300, 100)."
+}
