@@ -1,4 +1,7 @@
+import random
 import system { FakeLog, FakeStdout }
+import ../tests/plain
+import ../tests/samples { all_waters }
 
 test "the demo finds a clear string, one that can move, and one that can't" {
   var stdout = FakeStdout.new()
@@ -37,4 +40,22 @@ test "a string that's on top of another is told to move to its mark" {
 test "a shift to port whose mark lies to starboard is told to go to starboard" {
   expect verdict(Segment(0, 0, 400, 100), Segment(-49, 30, 351, 130), 100)
     == "Move 51 m west and 30 m south, to starboard: (-100, 0) to (300, 100)."
+}
+
+test "a skipper stays put only if the string is unmoved, and is told the side that it goes to" (
+  seed: Int,
+) {
+  var rng = random.new(seed)
+  for waters in all_waters {
+    recorded = waters.draw(edit rng)
+    for proposed in [recorded, waters.draw(edit rng)] {
+      spacing = rng.between(1, [1, 4, 100][rng.below(3)])
+      chart = harborlines.build([recorded], 4096)
+      shift = chart.find_clear_shift(proposed, 10, 100, spacing) else continue
+      side = plain.side(proposed, shift.string)
+      told = verdict(recorded, proposed, spacing)
+      expect (told == "It's clear.") == (side == "unmoved")
+      for word in ["starboard", "port", "along"] { expect told.contains(word) == (side == word) }
+    }
+  }
 }

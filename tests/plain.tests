@@ -28,12 +28,7 @@ pub fn too_close(shared: [Gear], mine: Gear) -> List<(Int, Int, Bool)> {
 
 // The segment moved to its right, or to its left if the distance is negative. This uses no floats.
 pub fn shifted(segment: Segment, distance: Int) -> Segment? {
-  along = if segment.start == segment.end {
-    Vector { x: 0, y: 1 }
-  } else {
-    between(segment.start, segment.end)
-  }
-
+  along = heading(segment)
   length_squared = along.x * along.x + along.y * along.y
   dx = over_root(along.y * distance, length_squared)
   dy = over_root(-along.x * distance, length_squared)
@@ -49,6 +44,23 @@ pub fn on_mark(segment: Segment, spacing: Int) -> Segment? {
   start = Point { x: try i32.of(segment.start.x + dx), y: try i32.of(segment.start.y + dy) }
   end = Point { x: try i32.of(segment.end.x + dx), y: try i32.of(segment.end.y + dy) }
   Segment { start, end }
+}
+
+// How a parallel copy lies from the proposed string: "unmoved", "starboard", "port" or "along". It
+// lies to starboard if it's nearer to a point off the starboard beam than to one as far off to port.
+pub fn side(proposed: Segment, moved: Segment) -> Str {
+  if moved == proposed { return "unmoved" }
+  ahead = heading(proposed)
+  at = between(proposed.start, moved.start)
+  from_starboard = Vector { x: at.x - ahead.y, y: at.y + ahead.x }
+  from_port = Vector { x: at.x + ahead.y, y: at.y - ahead.x }
+  lead = dot(from_port, from_port) - dot(from_starboard, from_starboard)
+  if lead > 0 { "starboard" } else if lead < 0 { "port" } else { "along" }
+}
+
+fn heading(segment: Segment) -> Vector {
+  if segment.start == segment.end { return Vector { x: 0, y: 1 } }
+  between(segment.start, segment.end)
 }
 
 fn nearest_multiple(number: Int, spacing: Int) -> Int {
