@@ -15,6 +15,7 @@ None.
 9. Every berth comes back as it was shared, in a chart that fits my plotter.
 10. When I give a spacing, a suggestion starts on a mark.
 11. When I give no spacing, or a spacing of 1, every answer is as it was before there were spacings.
+12. I'm told that my string is unmoved only if it's just where I proposed it, and a side that I'm told is the side that the suggestion lies on.
 
 ## Other rules
 - A string is straight. A bent one is shared as legs, each with its own number.

@@ -7,7 +7,7 @@ It packs the shared strings and a linear quadtree of them into one run of bytes,
 Add it to your program with `stet add PATH/TO/THIS/FOLDER harbor/harborlines`. Your first `stet prove` then takes about a minute longer, since it checks the conditions that the package's functions put on each other.
 
 ```stet
-import harbor/harborlines { Gear, Segment }
+import harbor/harborlines { Gear, Move, Segment }
 
 fn main() {
   // Ashore: index the shared strings. Each one's number is its position in the list.
@@ -28,14 +28,27 @@ fn main() {
   }
 
   if chart.find_shift_with_berth(proposed, berth: 5, step: 5, max_distance: 50) is some(shift) {
-    Console.print("move {shift.distance} to starboard")  // move 25 to starboard
+    Console.print(advice(shift.move_from(proposed)))  // move 25 east and 0 north, to starboard
   }
 
   // Ask for a start on round figures, which here are multiples of 10.
   rounded = chart.find_shift_with_berth(proposed, berth: 5, step: 5, max_distance: 50, spacing: 10)
-  if rounded?.string.start is some(start) {
+  if rounded is some(shift) {
+    start = shift.string.start
+    Console.print(advice(shift.move_from(proposed)))  // move 30 east and 0 north, to starboard
     Console.print("start at ({start.x}, {start.y})")  // start at (120, -10)
   }
+}
+
+fn advice(move: Move) -> Text {
+  side = match move.side {
+    :unmoved => return "stay put"
+    :starboard => "to starboard"
+    :port => "to port"
+    :along => "along its own line"
+  }
+
+  "move {move.east} east and {move.north} north, {side}"
 }
 ```
 
@@ -56,6 +69,7 @@ A berth has to be from 0 to 1,000,000, `spacing` from 1 to 1,000,000, `step` at 
 | `chart.too_close(proposed, berth)` | Returns a `Neighbor` for each string that it would be too close to, with its `number`, its `gap` and whether it `crosses`. The gap is the least distance, rounded down, with no berth taken off. Those that cross come first, then the smaller gap, then the lower number. |
 | `chart.keeps_berth(proposed, berth)` | Says whether it would be too close to none. |
 | `chart.find_shift_with_berth(proposed, berth, step, max_distance, spacing)` | Tries the same places as `find_clear_shift`, and returns the first that keeps its berth, or none. |
+| `shift.move_from(proposed)` | Says how a suggestion from either search really lies from the string that you proposed. The `Move` has `east` and `north`, which are negative for west and south, and a `side`: `:unmoved`, `:starboard`, `:port` or `:along` its own line, ahead or astern. For this a single trap heads north. |
 | `chart.string(number)`, `berth(number)`, `string_count()`, `square_count()` | Read the chart back. |
 | `a.crosses(b)`, `a.is_too_close(b)` | Test two segments, or two of `Gear`, with no chart. |
 
@@ -70,7 +84,7 @@ Give either search a `spacing`, in the unit of the coordinates, and its suggesti
 
 The same shifts are tried, in the same order. Each is moved, whole, to start at the nearest mark, with a tie going east or north, and it's there that it has to be clear or keep its berth. It's skipped if an end would be out of range, before or after that move. The string keeps its heading and length, so its far end needn't be on a mark.
 
-`distance` is still the multiple of `step`, and `max_distance` still limits that. The move to the mark adds up to half the spacing along each axis, so **set your string where the suggestion's `string` says, and don't steer by `distance`.** That goes for a distance of 0 too: it says that the nearest mark is clear, and not that your string is clear where you proposed it. And a string that is clear there may get a longer shift, or none, if its mark isn't.
+`distance` is still the multiple of `step`, and `max_distance` still limits that. The move to the mark adds up to half the spacing along each axis, so **tell the skipper what `move_from` says, and don't steer by `distance`.** A distance to port can end on a mark that lies to starboard. A distance of 0 says that the nearest mark is clear, and only `:unmoved` says that your string is clear where you proposed it. And a string that is clear there may get a longer shift, or none, if its mark isn't.
 
 ## Size and speed
 These are from bench/main.stet, on one core of an x86-64 server. Its strings are 50 to 300 m long, in decimeters, and its queries fall where they're crowded. The sizes include the strings, which would take 16 bytes each unpacked.
@@ -119,6 +133,7 @@ These hold for all strings, coordinates, berths, spacings and budgets, short of 
 - **A search suggests the first place that's clear, or that keeps its berth.** It has one place for each multiple of `step` within `max_distance`, from 0 outward, starboard before port. The answer is none only if each is blocked or out of range. There may still be room between those places.
 - **A shift goes at right angles, to the side and by the distance that it reports,** before it goes to any mark. Its direction is right to 13 decimal places, and then its x and y are each rounded by at most 0.50001. A string of no length is taken to head north. These claims are in index/shifts.stet.
 - **With a spacing, a suggestion starts on the mark nearest to its shift's start,** with a tie going east or north. Each place is tested on its mark, and only there. The move to the mark isn't counted in `distance`, and can take the string past `max_distance`.
+- **A move says how the suggestion really lies,** mark included. Both ends have moved by its `east` and `north`. It's `:unmoved` exactly when the suggestion is the proposed string. Otherwise both ends lie to the side that it names, however slightly, or on the proposed string's line for `:along`. You have to give `move_from` the string that you gave the search.
 - **With no spacing, or a spacing of 1, nothing is moved to a mark.**
 - **The index keeps to its budget and to 512 MiB,** and every string and berth reads back as it was given. `build` succeeds whenever those allow 17 bytes a string and 52 more, and `build_with_berths` whenever they allow 19 and 53.
 - **A string is listed in at most 16 squares on average,** in any chart that's built, however the strings lie and however large the budget is.

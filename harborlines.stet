@@ -19,6 +19,8 @@ pub type Berth = berths.Berth
 pub type Gear = berths.Gear
 pub type Neighbor = neighbors.Neighbor
 pub type Shift = shifts.Shift
+pub type Move = shifts.Move
+pub type Side = shifts.Side
 pub type Step = shifts.Step
 pub type Spacing = shifts.Spacing
 pub type TooLarge = image.TooLarge

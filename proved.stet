@@ -2,12 +2,13 @@
 // ashore, and its bytes are loaded and queried aboard. Nothing here is compiled.
 
 import ./harborlines {
-  Chart, Gear, Segment, Spacing, Step, build, build_with_berths, is_mark, is_parallel_copy, load,
+  Chart, Gear, Segment, Shift, Spacing, Step, build, build_with_berths, is_mark, is_parallel_copy,
+  load,
 }
 import ./index/berths { are_too_close }
 import ./index/geometry { Fractions, share_a_point }
 import ./index/neighbors { has_no_repeats }
-import ./index/shifts { is_tried_before, placed, shifted }
+import ./index/shifts { is_tried_before, placed, shifted, starboard_of_line }
 
 // I'm told of every string that mine would cross, and of no other.
 pub proof fn crossings_are_exact(shared: [Segment], max_bytes: Size, mine: Segment) {
@@ -145,6 +146,41 @@ spec fn is_on_nearest_mark(after: Segment, before: Segment, spacing: Spacing) ->
     and is_mark(after.start, spacing)
     and -spacing < 2 * (Int(after.start.x) - before.start.x) <= spacing
     and -spacing < 2 * (Int(after.start.y) - before.start.y) <= spacing
+}
+
+// I'm told that my string is unmoved only if it's just where I proposed it, and a side that I'm
+// told is the side that the suggestion lies on. That holds even on a forged chart.
+pub proof fn a_move_says_how_the_suggestion_lies(
+  chart: Chart,
+  mine: Gear,
+  step: Step,
+  max_distance: u32,
+  spacing: Spacing,
+) {
+  claim if chart.find_clear_shift(mine.string, step, max_distance, spacing) is some(shift) {
+    move_is_true(shift, mine.string)
+  }
+
+  claim if chart.find_shift_with_berth(mine.string, mine.berth, step, max_distance, spacing)
+      is some(shift) {
+    move_is_true(shift, mine.string)
+  }
+}
+
+// Whether what I'm told of the move is true of both ends of the suggestion.
+spec fn move_is_true(shift: Shift, mine: Segment) -> Bool {
+  told = shift.move_from(mine)
+  Segment { start, end } = shift.string
+  at_start = starboard_of_line(mine, start)
+  at_end = starboard_of_line(mine, end)
+  (start.x, start.y) == (mine.start.x + told.east, mine.start.y + told.north)
+    and (end.x, end.y) == (mine.end.x + told.east, mine.end.y + told.north)
+    and match told.side {
+      :unmoved => shift.string == mine
+      :starboard => at_start > 0 and at_end > 0
+      :port => at_start < 0 and at_end < 0
+      :along => at_start == 0 and at_end == 0 and shift.string != mine
+    }
 }
 
 // With no spacing, nothing is moved to a mark, and I get the first shift that's clear.

@@ -1,5 +1,5 @@
 // A skipper checks a new string against those that the harbor has shared. One unit is a meter.
-import harborlines { Chart, Segment, Spacing }
+import harborlines { Chart, Move, Segment, Spacing }
 
 data Shared { boat: Text, string: Segment }
 
@@ -22,12 +22,27 @@ fn advise(chart: Chart, proposed: Segment, spacing: Spacing = 1) {
 
   match chart.find_clear_shift(proposed, step: 10, max_distance: 100, spacing) {
     none => Console.print("  No shift of up to 100 m is clear.")
-    some(shift) if shift.distance == 0 => Console.print("  It's clear.")
-    some(shift) => {
-      side = if shift.distance > 0 { "starboard" } else { "port" }
-      Console.print("  Move {shift.distance.abs()} m to {side}: {describe(shift.string)}.")
-    }
+    some(shift) => Console.print("  {directions(shift.move_from(proposed), shift.string)}")
   }
+}
+
+// These come from the move, since a shift's distance leaves out the move to a mark.
+fn directions(move: Move, place: Segment) -> Text {
+  side = match move.side {
+    :unmoved => return "It's clear."
+    :starboard => "to starboard"
+    :port => "to port"
+    :along => "along its own line"
+  }
+
+  var legs = List<Text>()
+  if move.east != 0 { legs.push(leg(move.east, "east", "west")) }
+  if move.north != 0 { legs.push(leg(move.north, "north", "south")) }
+  "Move {legs.join(" and ")}, {side}: {describe(place)}."
+}
+
+fn leg(meters: Int, forward: Str, back: Str) -> Text {
+  "{meters.abs()} m {if meters > 0 { forward } else { back }}"
 }
 
 fn main() {
@@ -40,4 +55,7 @@ fn main() {
   advise(chart, Segment(20, 100, 80, 400))
   advise(chart, Segment(130, 120, 220, 380))
   advise(chart, Segment(50, 260, 400, 260))
+
+  // The skipper wants to start on round figures, which here are multiples of 10.
+  advise(chart, Segment(94, 104, 161, 396), spacing: 10)
 }

@@ -3,7 +3,7 @@ import system { FakeLog, FakeStdout }
 import ../tests/plain
 import ../tests/samples { all_waters }
 
-test "the demo finds a clear string, one that can move, and one that can't" {
+test "the demo finds a clear string, one that can move, one that can't, and a mark" {
   var stdout = FakeStdout.new()
   code = with Console = edit stdout, Log = FakeLog.new() { main() }
   expect code == 0
@@ -13,12 +13,15 @@ test "the demo finds a clear string, one that can move, and one that can't" {
     "  It's clear.",
     "Setting from (130, 120) to (220, 380):",
     "  It would cross string 1, set by Miss Ellie.",
-    "  Move 20 m to port: (111, 127) to (201, 387).",
+    "  Move 19 m west and 7 m north, to port: (111, 127) to (201, 387).",
     "Setting from (50, 260) to (400, 260):",
     "  It would cross string 0, set by Miss Ellie.",
     "  It would cross string 1, set by Miss Ellie.",
     "  It would cross string 2, set by Osprey.",
     "  No shift of up to 100 m is clear.",
+    "Setting from (94, 104) to (161, 396):",
+    "  It would cross string 0, set by Miss Ellie.",
+    "  Move 4 m west and 4 m south, to port: (90, 100) to (157, 392).",
   ]
 }
 

@@ -49,6 +49,9 @@ internal type Delta = Int where -(1 << 32) < it < 1 << 32
 internal fn Segment.dx(self) -> Delta { Int(@end.x) - @start.x }
 internal fn Segment.dy(self) -> Delta { Int(@end.y) - @start.y }
 
+// A string of no length is a single trap.
+internal fn Segment.is_trap(self) -> Bool { @start == @end }
+
 // The longer side of the smallest box that holds the segment.
 internal fn Segment.extent(self) -> Int { max(@dx().abs(), @dy().abs()) }
 

@@ -19,6 +19,7 @@ diff printed.txt - <<END
 crosses [0]
 string 0 is 0 away
 string 1 is 10 away
-move 25 to starboard
+move 25 east and 0 north, to starboard
+move 30 east and 0 north, to starboard
 start at (120, -10)
 END

@@ -1,11 +1,9 @@
 import harborlines { Berth, Chart, Gear, Segment, TooLarge, build, build_with_berths, load }
 import random
 import ./plain
-import ./samples { Waters, all_waters, highest, lowest }
+import ./samples { Waters, all_waters, highest, lowest, trap }
 
 const roomy = 1 << 20
-
-fn trap(x: i32, y: i32) -> Segment { Segment(x, y, x, y) }
 
 fn least_room(shared: [Gear]) -> Size {
   build_with_berths(shared, 0).bytes().size catch too_large { too_large.needed }

@@ -47,7 +47,7 @@ pub fn on_mark(segment: Segment, spacing: Int) -> Segment? {
 }
 
 // How a parallel copy lies from the proposed string: "unmoved", "starboard", "port" or "along". It
-// lies to starboard if it's nearer to a point off the starboard beam than to one as far off to port.
+// lies to starboard if it's nearer to a point off the starboard beam than to one off the port beam.
 pub fn side(proposed: Segment, moved: Segment) -> Str {
   if moved == proposed { return "unmoved" }
   ahead = heading(proposed)

@@ -6,6 +6,8 @@ import ../index/geometry { Segment }
 pub const lowest: i32 = -0x8000_0000
 pub const highest: i32 = 0x7fff_ffff
 
+pub fn trap(x: i32, y: i32) -> Segment { Segment(x, y, x, y) }
+
 // Every segment whose ends have these coordinates, including those of no length.
 pub fn every_segment(coordinates: [i32]) -> List<Segment> {
   var segments = List<Segment>()

@@ -1,12 +1,10 @@
 import harborlines { Chart, Gear, Segment, Shift, Spacing, Step, build, build_with_berths }
 import random
 import ./plain
-import ./samples { Waters, all_waters, highest, lowest }
+import ./samples { Waters, all_waters, highest, lowest, trap }
 
 const roomy = 1 << 20
 const across_both = Segment(93, -13, 93, 47)
-
-fn trap(x: i32, y: i32) -> Segment { Segment(x, y, x, y) }
 
 fn two_strings() -> Chart {
   shared = [
