@@ -1,22 +1,9 @@
 // How a suggestion lies from the string that was proposed.
-import harborlines { Move, Segment, Shift, Spacing, Step, build }
+import harborlines { Move, Segment, Shift }
 import random
 import ./plain
 import ./samples { all_waters, every_segment, highest, lowest, trap }
-
-// The distance, the string and the move that both searches suggest.
-fn advice(
-  strings: [Segment],
-  proposed: Segment,
-  step: Step,
-  limit: u32,
-  spacing: Spacing = 1,
-) -> (Int, Segment, Move)? {
-  chart = build(strings, 1 << 20)
-  found = chart.find_clear_shift(proposed, step, limit, spacing)
-  expect chart.find_shift_with_berth(proposed, 0, step, limit, spacing) == found
-  found.map(shift => (shift.distance, shift.string, shift.move_from(proposed)))
-}
+import ./searches { advice }
 
 test "a distance of 0 is unmoved only if the string stays where it is" {
   string = Segment(12, 0, 12, 100)

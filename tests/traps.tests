@@ -1,0 +1,41 @@
+// Where a single trap goes, which is any of four ways.
+import harborlines { Move, Segment, build }
+import ./samples { highest, trap }
+import ./searches { advice }
+
+const tideway = Segment(-1000, 0, 1000, 0)
+
+test "a trap on a string that runs east and west goes north, or else south" {
+  expect advice([tideway], trap(0, 0), 5, 500)
+    == (5, trap(0, 5), Move { east: 0, north: 5, side: :along })
+  expect advice([tideway], trap(0, 0), 5, 4) is none
+  expect advice([tideway, Segment(-1000, 5, 1000, 5)], trap(0, 0), 5, 500)
+    == (-5, trap(0, -5), Move { east: 0, north: -5, side: :along })
+}
+
+test "a trap with a berth goes farther north" {
+  shift = build([tideway], 1 << 20).find_shift_with_berth(trap(0, 0), 7, 5, 500)
+  expect shift?.distance == 10 and shift?.string == trap(0, 10)
+}
+
+test "at each step, a trap tries east, west and then north" {
+  (recorded, distance, place) = each(
+    (trap(0, 0), 5, trap(5, 0)),
+    (Segment(0, 0, 1000, 0), -5, trap(-5, 0)),
+    (Segment(-7, 0, 7, 0), 5, trap(0, 5)),
+  )
+
+  found = advice([recorded], trap(0, 0), 5, 20)
+  expect found?.0 == distance and found?.1 == place
+}
+
+test "a trap that goes north goes on to its mark" {
+  expect advice([tideway], trap(3, 2), 2, 10, spacing: 10)
+    == (4, trap(0, 10), Move { east: -3, north: 8, side: :port })
+}
+
+test "a trap in the corner of the range goes south" {
+  recorded = Segment(2_147_483_000, highest, highest, highest)
+  expect advice([recorded], trap(highest, highest), 5, 20)
+    == (-5, trap(highest, 2_147_483_642), Move { east: 0, north: -5, side: :along })
+}
