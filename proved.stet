@@ -148,6 +148,35 @@ spec fn is_on_nearest_mark(after: Segment, before: Segment, spacing: Spacing) ->
     and -spacing < 2 * (Int(after.start.y) - before.start.y) <= spacing
 }
 
+// A single trap gets none only if every place to the east, west, north and south is blocked or out
+// of range.
+pub proof fn a_trap_gets_any_place_that_is_free(
+  chart: Chart,
+  mine: Gear,
+  step: Step,
+  max_distance: u32,
+  spacing: Spacing,
+  steps: Int,
+  there: Segment,
+  on_mark: Segment,
+) {
+  spec trap = mine.string
+
+  require trap.start == trap.end, there.start == there.end
+  require (steps * step).abs() <= max_distance
+  require (there.start.x, there.start.y) == (trap.start.x + steps * step, trap.start.y)
+    or (there.start.x, there.start.y) == (trap.start.x, trap.start.y + steps * step)
+  require is_on_nearest_mark(on_mark, there, spacing)
+
+  claim if chart.crosses_nothing(on_mark) {
+    chart.find_clear_shift(trap, step, max_distance, spacing) is not none
+  }
+
+  claim if chart.is_too_close_to_nothing(on_mark, mine.berth) {
+    chart.find_shift_with_berth(trap, mine.berth, step, max_distance, spacing) is not none
+  }
+}
+
 // I'm told that my string is unmoved only if it's just where I proposed it, and a side that I'm
 // told is the side that the suggestion lies on. That holds even on a forged chart.
 pub proof fn a_move_says_how_the_suggestion_lies(

@@ -1,6 +1,7 @@
 // Slow and obvious versions of the package's answers, which call none of its code.
 import ../index/berths { Gear }
 import ../index/geometry { Point, Segment }
+import ../index/shifts { Shift }
 
 pub fn crossings(strings: [Segment], proposed: Segment) -> List<u32> {
   var numbers = List<u32>()
@@ -26,21 +27,42 @@ pub fn too_close(shared: [Gear], mine: Gear) -> List<(Int, Int, Bool)> {
   crossed + missed.sorted_by(each => each.1)
 }
 
+// Every place that's in range, in the order that they're to be tried.
+pub fn places(proposed: Segment, step: Int, limit: Int, spacing: Int = 1) -> List<Shift> {
+  var tried: List<(Int, Segment?)> = [(0, proposed)]
+  for far in 1..=limit {
+    if far % step != 0 { continue }
+    if proposed.start == proposed.end {
+      tried.extend([(far, moved(proposed, far, 0)), (-far, moved(proposed, -far, 0))])
+      tried.extend([(far, moved(proposed, 0, far)), (-far, moved(proposed, 0, -far))])
+    } else {
+      tried.extend([(far, shifted(proposed, far)), (-far, shifted(proposed, -far))])
+    }
+  }
+
+  tried.filter_map(((distance, string)) => Shift {
+    distance,
+    string: try on_mark(try string, spacing),
+  })
+}
+
 // The segment moved to its right, or to its left if the distance is negative. This uses no floats.
-pub fn shifted(segment: Segment, distance: Int) -> Segment? {
+fn shifted(segment: Segment, distance: Int) -> Segment? {
   along = heading(segment)
   length_squared = along.x * along.x + along.y * along.y
   dx = over_root(along.y * distance, length_squared)
   dy = over_root(-along.x * distance, length_squared)
-  start = Point { x: try i32.of(segment.start.x + dx), y: try i32.of(segment.start.y + dy) }
-  end = Point { x: try i32.of(segment.end.x + dx), y: try i32.of(segment.end.y + dy) }
-  Segment { start, end }
+  moved(segment, dx, dy)
 }
 
 // The segment moved to start at the nearest of the marks around it, with a tie going east or north.
-pub fn on_mark(segment: Segment, spacing: Int) -> Segment? {
+fn on_mark(segment: Segment, spacing: Int) -> Segment? {
   dx = nearest_multiple(segment.start.x, spacing) - segment.start.x
   dy = nearest_multiple(segment.start.y, spacing) - segment.start.y
+  moved(segment, dx, dy)
+}
+
+fn moved(segment: Segment, dx: Int, dy: Int) -> Segment? {
   start = Point { x: try i32.of(segment.start.x + dx), y: try i32.of(segment.start.y + dy) }
   end = Point { x: try i32.of(segment.end.x + dx), y: try i32.of(segment.end.y + dy) }
   Segment { start, end }
@@ -48,10 +70,10 @@ pub fn on_mark(segment: Segment, spacing: Int) -> Segment? {
 
 // How a parallel copy lies from the proposed string: "unmoved", "starboard", "port" or "along". It
 // lies to starboard if it's nearer to a point off the starboard beam than to one off the port beam.
-pub fn side(proposed: Segment, moved: Segment) -> Str {
-  if moved == proposed { return "unmoved" }
+pub fn side(proposed: Segment, suggested: Segment) -> Str {
+  if suggested == proposed { return "unmoved" }
   ahead = heading(proposed)
-  at = between(proposed.start, moved.start)
+  at = between(proposed.start, suggested.start)
   from_starboard = Vector { x: at.x - ahead.y, y: at.y + ahead.x }
   from_port = Vector { x: at.x + ahead.y, y: at.y - ahead.x }
   lead = dot(from_port, from_port) - dot(from_starboard, from_starboard)

@@ -59,27 +59,11 @@ test "a suggestion is the nearest shift that crosses nothing, and there's one if
     for proposed in waters.draw_many(4, edit rng) {
       step = rng.between(1, 9)
       max_distance = rng.below(10 * step)
-      clear = plain_clear_shifts(strings, proposed, step, max_distance)
-      nearest = clear.min_by(shift => (shift.distance.abs(), -shift.distance))
-      expect chart.find_clear_shift(proposed, u32(step), u32(max_distance)) == nearest
+      places = plain.places(proposed, step, max_distance)
+      expect chart.find_clear_shift(proposed, u32(step), u32(max_distance))
+        == places.first_where(place => plain.crossings(strings, place.string).is_empty())
     }
   }
-}
-
-fn plain_clear_shifts(
-  strings: [Segment],
-  proposed: Segment,
-  step: Int,
-  max_distance: Int,
-) -> List<Shift> {
-  var clear = List<Shift>()
-  for distance in -max_distance..=max_distance {
-    if distance % step != 0 { continue }
-    string = plain.shifted(proposed, distance) else continue
-    if plain.crossings(strings, string).is_empty() { clear.push(Shift { distance, string }) }
-  }
-
-  clear
 }
 
 test "no suggestion crosses a recorded string, however far it goes" (seed: Int) {
@@ -158,10 +142,10 @@ test "a suggestion is the nearest shift that keeps its berth, and there's one if
     for mine in waters.draw_gear(3, edit rng) {
       step = rng.between(1, 9)
       max_distance = rng.below(10 * step)
-      kept = plain_clear_shifts([], mine.string, step, max_distance)
+      kept = plain.places(mine.string, step, max_distance)
         .filter(shift => plain.too_close(shared, Gear { ..mine, string: shift.string }).is_empty())
       expect chart.find_shift_with_berth(mine.string, mine.berth, u32(step), u32(max_distance))
-        == kept.min_by(shift => (shift.distance.abs(), -shift.distance))
+        == kept.first()
     }
   }
 }

@@ -128,7 +128,7 @@ test "a suggestion is the first place that's clear on its mark, and there's one 
       step = rng.between(1, 9)
       limit = rng.below(10 * step)
       spacing = rng.between(1, [4, 30, 1_000_000][rng.below(3)])
-      places = plain_places(mine.string, step, limit, spacing)
+      places = plain.places(mine.string, step, limit, spacing)
       expect chart.find_clear_shift(mine.string, u32(step), u32(limit), spacing)
         == places.first_where(place => plain.crossings(strings, place.string).is_empty())
       expect chart.find_shift_with_berth(mine.string, mine.berth, u32(step), u32(limit), spacing)
@@ -137,17 +137,4 @@ test "a suggestion is the first place that's clear on its mark, and there's one 
         )
     }
   }
-}
-
-// Every place that's in range, in the order that they're to be tried.
-fn plain_places(proposed: Segment, step: Int, limit: Int, spacing: Int) -> List<Shift> {
-  var places = List<Shift>()
-  for distance in -limit..=limit {
-    if distance % step != 0 { continue }
-    shifted = plain.shifted(proposed, distance) else continue
-    string = plain.on_mark(shifted, spacing) else continue
-    places.push(Shift { distance, string })
-  }
-
-  places.sorted_by(place => (place.distance.abs(), -place.distance))
 }

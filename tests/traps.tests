@@ -1,6 +1,8 @@
 // Where a single trap goes, which is any of four ways.
-import harborlines { Move, Segment, build }
-import ./samples { highest, trap }
+import harborlines { Gear, Move, Segment, build, build_with_berths }
+import random
+import ./plain
+import ./samples { Waters, highest, lowest, trap }
 import ./searches { advice }
 
 const tideway = Segment(-1000, 0, 1000, 0)
@@ -38,4 +40,38 @@ test "a trap in the corner of the range goes south" {
   recorded = Segment(2_147_483_000, highest, highest, highest)
   expect advice([recorded], trap(highest, highest), 5, 20)
     == (-5, trap(highest, 2_147_483_642), Move { east: 0, north: -5, side: :along })
+}
+
+test "a trap goes to the first of its places that's free, and there's one if any is" (seed: Int) {
+  var rng = random.new(seed)
+  for low in [-6, lowest, highest - 12] {
+    // The strings run east and west or north and south, so a trap often lies along one.
+    waters = Waters { low, high: low + 12, longest: 12 }
+    shared = waters.draw_many(rng.below(25), edit rng).map(drawn => {
+      Segment { start, end } = drawn
+      string = if rng.below(3) == 0 {
+        Segment(start.x, start.y, start.x, end.y)
+      } else {
+        Segment(start.x, start.y, end.x, start.y)
+      }
+
+      Gear { string, berth: rng.below(2) }
+    })
+
+    strings = shared.map(gear => gear.string)
+    chart = build_with_berths(shared, 1 << 20)
+    for mine in Waters { ..waters, longest: 0 }.draw_many(8, edit rng) {
+      step = rng.between(1, 4)
+      limit = rng.below(20)
+      spacing = [1, 1, 2, 5][rng.below(4)]
+      berth = rng.below(3)
+      places = plain.places(mine, step, limit, spacing)
+      expect chart.find_clear_shift(mine, u32(step), u32(limit), spacing)
+        == places.first_where(place => plain.crossings(strings, place.string).is_empty())
+      expect chart.find_shift_with_berth(mine, berth, u32(step), u32(limit), spacing)
+        == places.first_where(
+          place => plain.too_close(shared, Gear { string: place.string, berth }).is_empty()
+        )
+    }
+  }
 }
