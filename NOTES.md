@@ -14,8 +14,9 @@ None.
 8. A shift suggested with a berth is too close to no recorded string.
 9. Every berth comes back as it was shared, in a chart that fits my plotter.
 10. When I give a spacing, a suggestion starts on a mark.
-11. When I give no spacing, or a spacing of 1, every answer is as it was before there were spacings.
+11. When I give no spacing, or a spacing of 1, every answer for a string that has a length is as it was before there were spacings, and a single trap is moved to no mark.
 12. I'm told that my string is unmoved only if it's just where I proposed it, and a side that I'm told is the side that the suggestion lies on.
+13. A single trap gets none only if every place that's to be tried, in all four directions, is blocked or out of range.
 
 ## Other rules
 - A string is straight. A bent one is shared as legs, each with its own number.
@@ -24,7 +25,6 @@ None.
 - Two strings are too close when the least distance between them is at most their two berths added together.
 - A report of strings that are too close has those that cross first, then the smaller gap, then the lower number. A gap is rounded down, and has no berth taken off.
 - A chart whose berths are all 0 has the same bytes as before there were berths. A plotter from before then refuses any other, as being in another version of the format.
-- A string may have no length, as a single trap does. For shifting, it's taken to head north.
 - A shift's x and y are each rounded to a whole number, so the string can land up to 0.71 of a unit from where its distance says, even past `max_distance`. It's the rounded string that's tested and returned, or that goes to its mark.
 - A spacing is a whole number from 1 to 1,000,000, and one outside that range is the caller's mistake. A mark is a point whose x and y are both multiples of it, counted from (0,0).
 - With a spacing, each shift, even one of 0, goes on until the string starts at the nearest mark. A tie goes east or north. The distance that's reported and limited is still the multiple of `step`.

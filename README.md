@@ -65,7 +65,7 @@ A berth has to be from 0 to 1,000,000, `spacing` from 1 to 1,000,000, `step` at 
 | `chart.bytes()`, `load(bytes)` | Carry a chart to the plotter. `load` fails with `Damaged`. |
 | `chart.crossings(proposed)` | Returns the numbers of the strings that it would cross, once each and in rising order. |
 | `chart.is_clear(proposed)` | Says whether it would cross none. |
-| `chart.find_clear_shift(proposed, step, max_distance, spacing)` | Tries the string where it is, and then sideways at each multiple of `step`, starboard before port. Returns the first that's clear, as the moved `string` and its `distance` (negative to port), or none. You can leave out `spacing`, which is explained below. |
+| `chart.find_clear_shift(proposed, step, max_distance, spacing)` | Tries the string where it is, and then sideways at each multiple of `step`, starboard before port. Returns the first that's clear, as the moved `string` and its `distance` (negative to port), or none. A single trap and `spacing`, which you can leave out, are explained below. |
 | `chart.too_close(proposed, berth)` | Returns a `Neighbor` for each string that it would be too close to, with its `number`, its `gap` and whether it `crosses`. The gap is the least distance, rounded down, with no berth taken off. Those that cross come first, then the smaller gap, then the lower number. |
 | `chart.keeps_berth(proposed, berth)` | Says whether it would be too close to none. |
 | `chart.find_shift_with_berth(proposed, berth, step, max_distance, spacing)` | Tries the same places as `find_clear_shift`, and returns the first that keeps its berth, or none. |
@@ -78,6 +78,9 @@ A berth has to be from 0 to 1,000,000, `spacing` from 1 to 1,000,000, `step` at 
 A chart knows only the strings that were shared, and nothing of land, depth or drift. To add or haul a string, build a new one. Its checksum catches accidents, and not forgery.
 
 demo/main.stet is a longer example, which `stet build demo/main.stet -o tmp/demo` builds. index/layout.stet describes the format.
+
+### A single trap
+A string of no length is a single trap. Both searches try it where it is, and then at each multiple of `step` to the east, west, north and south, in that order. Its `distance` is that multiple, positive for east or north and negative for west or south. So **a trap's `distance` doesn't name its direction,** and `move_from` does.
 
 ### Starting on round figures
 Give either search a `spacing`, in the unit of the coordinates, and its suggestion starts on a *mark*. That's a point whose x and y are both multiples of the spacing, counted from (0,0). In decimeters, a spacing of 100 gives a start that you can read off a screen that shows 10 m. With no spacing, or a spacing of 1, every point is a mark and nothing more is moved.
@@ -130,8 +133,8 @@ These hold for all strings, coordinates, berths, spacings and budgets, short of 
 - **Too close is exact.** `is_too_close` is true exactly when the least distance between two strings is at most their berths added together. With both berths 0, that's the same as crossing.
 - **No string that's too close is missed or made up.** `too_close` reports just those strings, once each and in the order above, each with its gap and whether it crosses. `keeps_berth` is true exactly when that report is empty.
 - **A suggested string crosses no shared string,** and is parallel to the proposed one and just as long. One from `find_shift_with_berth` is also too close to none.
-- **A search suggests the first place that's clear, or that keeps its berth.** It has one place for each multiple of `step` within `max_distance`, from 0 outward, starboard before port. The answer is none only if each is blocked or out of range. There may still be room between those places.
-- **A shift goes at right angles, to the side and by the distance that it reports,** before it goes to any mark. Its direction is right to 13 decimal places, and then its x and y are each rounded by at most 0.50001. A string of no length is taken to head north. These claims are in index/shifts.stet.
+- **A search suggests the first place that's clear, or that keeps its berth.** It goes through the multiples of `step` within `max_distance`, from 0 outward. At each it has a place to starboard and then one to port, or for a single trap, places to the east, west, north and south. The answer is none only if each is blocked or out of range. There may still be room between those places.
+- **A shift goes at right angles, to the side and by the distance that it reports,** before it goes to any mark. Its direction is right to 13 decimal places, and then its x and y are each rounded by at most 0.50001. A single trap goes exactly its distance along one axis. These claims are in index/shifts.stet.
 - **With a spacing, a suggestion starts on the mark nearest to its shift's start,** with a tie going east or north. Each place is tested on its mark, and only there. The move to the mark isn't counted in `distance`, and can take the string past `max_distance`.
 - **A move says how the suggestion really lies,** mark included. Both ends have moved by its `east` and `north`. It's `:unmoved` exactly when the suggestion is the proposed string. Otherwise both ends lie to the side that it names, however slightly, or on the proposed string's line for `:along`. You have to give `move_from` the string that you gave the search.
 - **With no spacing, or a spacing of 1, nothing is moved to a mark.**

@@ -26,6 +26,10 @@ pub type Spacing = shifts.Spacing
 pub type TooLarge = image.TooLarge
 pub type Damaged = image.Damaged
 
+// Only the searches' claims use these.
+pub type Aim = shifts.Aim
+pub type Way = shifts.Way
+
 // The strings that a harbor's crews have shared. To add or remove one, build a new chart.
 pub type Chart { image: Image }
   claim @image.is_well_formed()
@@ -185,6 +189,7 @@ pub fn Chart.is_clear(self, proposed: Segment) -> Bool {
 // The nearest clear place for the proposed string, or none if every shift that's tried is blocked.
 // It tries the string where it is, and then each multiple of step up to max_distance, to starboard
 // and then to port. A shift is at right angles to the string, rounded to whole coordinates.
+// A single trap goes east, west, north and then south, so its distance doesn't name its direction.
 // With a spacing, each shift, even one of 0, is moved to start at the nearest mark, and is tested
 // there. A mark is a point whose x and y are both multiples of the spacing.
 pub fn Chart.find_clear_shift(
@@ -204,12 +209,16 @@ pub fn Chart.find_clear_shift(
 
   // It's one of the shifts that are to be tried, and no clear one comes before it.
   claim if result is some(shift) {
-    shift.distance % step == 0 and placed(proposed, shift.distance, spacing) == shift.string
+    shift.distance % step == 0
+      and placed(proposed, shift.aim(proposed, spacing), spacing) == shift.string
   }
 
   claim every steps in -Int(max_distance / step)..=Int(max_distance / step) {
-    if placed(proposed, steps * step, spacing) is some(string) and @crosses_nothing(string) {
-      result is some(shift) and not is_tried_before(steps * step, shift.distance)
+    every way: Way {
+      aim = Aim { way, distance: steps * step }
+      if placed(proposed, aim, spacing) is some(string) and @crosses_nothing(string) {
+        result is some(shift) and not is_tried_before(aim, shift.aim(proposed, spacing))
+      }
     }
   }
 
@@ -279,13 +288,17 @@ pub fn Chart.find_shift_with_berth(
 
   // It's one of the shifts that are to be tried, and none that keeps the berth comes before it.
   claim if result is some(shift) {
-    shift.distance % step == 0 and placed(proposed, shift.distance, spacing) == shift.string
+    shift.distance % step == 0
+      and placed(proposed, shift.aim(proposed, spacing), spacing) == shift.string
   }
 
   claim every steps in -Int(max_distance / step)..=Int(max_distance / step) {
-    if placed(proposed, steps * step, spacing) is some(string)
-        and @is_too_close_to_nothing(string, berth) {
-      result is some(shift) and not is_tried_before(steps * step, shift.distance)
+    every way: Way {
+      aim = Aim { way, distance: steps * step }
+      if placed(proposed, aim, spacing) is some(string)
+          and @is_too_close_to_nothing(string, berth) {
+        result is some(shift) and not is_tried_before(aim, shift.aim(proposed, spacing))
+      }
     }
   }
 

@@ -8,7 +8,7 @@ import ./harborlines {
 import ./index/berths { are_too_close }
 import ./index/geometry { Fractions, share_a_point }
 import ./index/neighbors { has_no_repeats }
-import ./index/shifts { is_tried_before, placed, shifted, starboard_of_line }
+import ./index/shifts { Aim, Way, is_tried_before, placed, shifted, starboard_of_line }
 
 // I'm told of every string that mine would cross, and of no other.
 pub proof fn crossings_are_exact(shared: [Segment], max_bytes: Size, mine: Segment) {
@@ -127,15 +127,15 @@ pub proof fn no_berths_is_crossing(a: Segment, b: Segment) {
 
 // A place is the shifted string, moved to start at the nearest mark, with a tie going east or
 // north. It's skipped only if an end would be out of range, before or after that move.
-pub proof fn a_place_is_on_the_nearest_mark(mine: Segment, distance: Int, spacing: Spacing) {
-  spec place = placed(mine, distance, spacing)
+pub proof fn a_place_is_on_the_nearest_mark(mine: Segment, aim: Aim, spacing: Spacing) {
+  spec place = placed(mine, aim, spacing)
 
   claim if place is some(after) {
-    shifted(mine, distance) is some(before) and is_on_nearest_mark(after, before, spacing)
+    shifted(mine, aim) is some(before) and is_on_nearest_mark(after, before, spacing)
   }
 
   claim every after: Segment {
-    if shifted(mine, distance) is some(before) and is_on_nearest_mark(after, before, spacing) {
+    if shifted(mine, aim) is some(before) and is_on_nearest_mark(after, before, spacing) {
       place == after
     }
   }
@@ -175,6 +175,12 @@ pub proof fn a_trap_gets_any_place_that_is_free(
   claim if chart.is_too_close_to_nothing(on_mark, mine.berth) {
     chart.find_shift_with_berth(trap, mine.berth, step, max_distance, spacing) is not none
   }
+
+  way: Way = if there.start.y == trap.start.y { :sideways } else { :lengthways }
+  aim = Aim { way, distance: steps * step }
+  prove shifted(trap, aim) == there
+  a_place_is_on_the_nearest_mark(trap, aim, spacing)
+  prove placed(trap, aim, spacing) == on_mark, steps.abs() <= max_distance / step
 }
 
 // I'm told that my string is unmoved only if it's just where I proposed it, and a side that I'm
@@ -221,10 +227,13 @@ pub proof fn no_spacing_gives_the_first_clear_shift(
 ) {
   spec answer = chart.find_clear_shift(mine, step, max_distance)
 
-  claim if answer is some(shift) { shifted(mine, shift.distance) == shift.string }
+  claim if answer is some(shift) { shifted(mine, shift.aim(mine, 1)) == shift.string }
   claim every steps in -Int(max_distance / step)..=Int(max_distance / step) {
-    if shifted(mine, steps * step) is some(string) and chart.crosses_nothing(string) {
-      answer is some(shift) and not is_tried_before(steps * step, shift.distance)
+    every way: Way {
+      aim = Aim { way, distance: steps * step }
+      if shifted(mine, aim) is some(string) and chart.crosses_nothing(string) {
+        answer is some(shift) and not is_tried_before(aim, shift.aim(mine, 1))
+      }
     }
   }
 }
@@ -238,11 +247,17 @@ pub proof fn no_spacing_gives_the_first_shift_with_berth(
 ) {
   spec answer = chart.find_shift_with_berth(mine.string, mine.berth, step, max_distance)
 
-  claim if answer is some(shift) { shifted(mine.string, shift.distance) == shift.string }
+  claim if answer is some(shift) {
+    shifted(mine.string, shift.aim(mine.string, 1)) == shift.string
+  }
+
   claim every steps in -Int(max_distance / step)..=Int(max_distance / step) {
-    if shifted(mine.string, steps * step) is some(string)
-        and chart.is_too_close_to_nothing(string, mine.berth) {
-      answer is some(shift) and not is_tried_before(steps * step, shift.distance)
+    every way: Way {
+      aim = Aim { way, distance: steps * step }
+      if shifted(mine.string, aim) is some(string)
+          and chart.is_too_close_to_nothing(string, mine.berth) {
+        answer is some(shift) and not is_tried_before(aim, shift.aim(mine.string, 1))
+      }
     }
   }
 }

@@ -1,4 +1,4 @@
-// Moves a proposed string sideways until it's clear.
+// Moves a proposed string sideways, or a single trap any of four ways, until it's clear.
 
 part shifts_proof
 
@@ -13,8 +13,8 @@ pub type Step = u32 where it >= 1
 pub type Spacing = Int where 1 <= it <= 1_000_000
 
 // The distance is positive to starboard, which is to the right as you go from the string's start to
-// its end, with x to the east and y to the north. It leaves out the move to a mark, so use
-// `move_from` to tell a skipper where to go.
+// its end, with x to the east and y to the north. For a single trap, it's positive to the east or
+// the north. It leaves out the move to a mark, so use `move_from` to tell a skipper where to go.
 pub data Shift { distance: Int, string: Segment }
 
 // A string that has moved along its own line has gone ahead or astern.
@@ -61,42 +61,66 @@ pub spec fn starboard_of_line(string: Segment, point: Point) -> Int {
   north * (point.x - string.start.x) - east * (point.y - string.start.y)
 }
 
-// The string moved this far to starboard, or none if an end would be out of range. This shares
-// three helpers with the code, and each has its own claim.
-pub spec fn shifted(string: Segment, distance: Int) -> Segment? {
+// Any string is shifted sideways. A single trap, which heads north, is shifted lengthways too.
+pub spec type Way = sideways | lengthways
+
+// A shift to try. The distance is positive to starboard, or to the north.
+pub spec data Aim { way: Way, distance: Int }
+
+spec fn sideways(distance: Int) -> Aim { Aim { way: :sideways, distance } }
+
+// The shifted string, or none if an end would be out of range or it isn't to go that way. This
+// shares three helpers with the code, and each has its own claim.
+pub spec fn shifted(string: Segment, aim: Aim) -> Segment? {
   opaque
 
-  if distance == 0 { return string }
-  size = try u32.of(distance.abs())
+  size = try u32.of(aim.distance.abs())
+  if string.start == string.end {
+    return match aim.way {
+      :sideways => moved(string, aim.distance, 0)
+      :lengthways => moved(string, 0, aim.distance)
+    }
+  }
+
+  if aim.way is :lengthways { return none }
+  if aim.distance == 0 { return string }
   dx = part_of(size, starboard_of(string).x)
   dy = part_of(size, starboard_of(string).y)
-  if distance > 0 { moved(string, dx, dy) } else { moved(string, -dx, -dy) }
+  if aim.distance > 0 { moved(string, dx, dy) } else { moved(string, -dx, -dy) }
 }
 
 // The shifted string once it has gone to its mark, or none if an end would be out of range before
 // or after that.
-pub spec fn placed(string: Segment, distance: Int, spacing: Spacing) -> Segment? {
-  to_mark(try shifted(string, distance), spacing)
+pub spec fn placed(string: Segment, aim: Aim, spacing: Spacing) -> Segment? {
+  to_mark(try shifted(string, aim), spacing)
 }
 
-// Shifts are tried from the nearest out, and starboard before port.
-pub spec fn is_tried_before(a: Int, b: Int) -> Bool {
-  a.abs() < b.abs() or (a.abs() == b.abs() and a > b)
+// The shift that a suggestion came from. If both ways lead to its mark, it's the one tried first.
+pub spec fn Shift.aim(self, proposed: Segment, spacing: Spacing) -> Aim {
+  if placed(proposed, sideways(@distance), spacing) == @string { return sideways(@distance) }
+  Aim { way: :lengthways, distance: @distance }
 }
 
-spec fn is_free(
-  image: Image,
-  proposed: Segment,
-  rule: Rule,
-  distance: Int,
-  spacing: Spacing,
-) -> Bool {
+// Shifts are tried from the nearest out: to starboard, to port, to the north and to the south.
+pub spec fn is_tried_before(a: Aim, b: Aim) -> Bool {
+  a.distance.abs() < b.distance.abs()
+    or (a.distance.abs() == b.distance.abs() and turn_of(a) < turn_of(b))
+}
+
+spec fn turn_of(aim: Aim) -> Int {
+  match aim.way {
+    :sideways => if aim.distance >= 0 { 0 } else { 1 }
+    :lengthways => if aim.distance >= 0 { 2 } else { 3 }
+  }
+}
+
+spec fn is_free(image: Image, proposed: Segment, rule: Rule, aim: Aim, spacing: Spacing) -> Bool {
   opaque
 
-  placed(proposed, distance, spacing) is some(string) and search.is_unblocked(image, string, rule)
+  placed(proposed, aim, spacing) is some(string) and search.is_unblocked(image, string, rule)
 }
 
-// This and its search are inlined, so that each rule gets code of its own.
+// This and a string's search are inlined, so that each rule gets code of its own.
 pub inline fn find_clear(
   image: Image,
   proposed: Segment,
@@ -108,18 +132,60 @@ pub inline fn find_clear(
   spec most = Int(max_distance / step)
 
   proved require image.is_well_formed()
-  claim if result is some(shift) { placed(proposed, shift.distance, spacing) == shift.string }
   claim if result is some(shift) {
-    shift.distance % step == 0 and shift.distance.abs() <= max_distance
+    placed(proposed, shift.aim(proposed, spacing), spacing) == shift.string
   }
 
-  claim if result is some(shift) and image.is_complete() {
-    search.is_unblocked(image, shift.string, rule)
-  }
-
+  claim if result is some(shift) { is_allowed(shift, image, rule, step, max_distance) }
   claim every steps in -most..=most {
-    if is_free(image, proposed, rule, steps * step, spacing) {
-      result is some(shift) and not is_tried_before(steps * step, shift.distance)
+    every way: Way {
+      aim = Aim { way, distance: steps * step }
+      if is_free(image, proposed, rule, aim, spacing) {
+        result is some(shift) and not is_tried_before(aim, shift.aim(proposed, spacing))
+      }
+    }
+  }
+
+  // One loop for both would slow a string's search by up to a sixth.
+  if proposed.is_trap() {
+    return find_around(image, proposed, rule, step, max_distance, spacing)
+  }
+
+  prove every aim: Aim {
+    aim.way is :sideways or not is_free(image, proposed, rule, aim, spacing)
+  }
+
+  find_beside(image, proposed, rule, step, max_distance, spacing)
+}
+
+// Whether the shift is a whole number of steps, is within the limit and is unblocked.
+spec fn is_allowed(shift: Shift, image: Image, rule: Rule, step: Step, max_distance: u32) -> Bool {
+  shift.distance % step == 0
+    and shift.distance.abs() <= max_distance
+    and (not image.is_complete() or search.is_unblocked(image, shift.string, rule))
+}
+
+// The search for a string that has a length.
+inline fn find_beside(
+  image: Image,
+  proposed: Segment,
+  rule: Rule,
+  step: Step,
+  max_distance: u32,
+  spacing: Spacing,
+) -> Shift? {
+  spec most = Int(max_distance / step)
+
+  proved require image.is_well_formed(), proposed.start != proposed.end
+  claim if result is some(shift) {
+    placed(proposed, sideways(shift.distance), spacing) == shift.string
+  }
+
+  claim if result is some(shift) { is_allowed(shift, image, rule, step, max_distance) }
+  claim every steps in -most..=most {
+    if is_free(image, proposed, rule, sideways(steps * step), spacing) {
+      result is some(shift)
+        and not is_tried_before(sideways(steps * step), sideways(shift.distance))
     }
   }
 
@@ -135,7 +201,7 @@ pub inline fn find_clear(
     invariant is_none_or_recorded(image, starboard_blocker),
       is_none_or_recorded(image, port_blocker)
     invariant every steps in 1 - count..count {
-      not is_free(image, proposed, rule, steps * step, spacing)
+      not is_free(image, proposed, rule, sideways(steps * step), spacing)
     }
 
     distance = count * step
@@ -155,12 +221,99 @@ pub inline fn find_clear(
     // farther shift may go to a mark that's in range.
     if to_starboard is none and to_port is none {
       prove every steps in count..=most {
-        shifted(proposed, steps * step) is none and shifted(proposed, -steps * step) is none
+        shifted(proposed, sideways(steps * step)) is none
+          and shifted(proposed, sideways(-steps * step)) is none
       } by {
         stays_out_of_range(proposed, u32(distance), u32(steps * step))
       }
 
       break
+    }
+  }
+
+  none
+}
+
+// The search for a single trap. At a count of 0, all four places are the trap's own.
+fn find_around(
+  image: Image,
+  trap: Segment,
+  rule: Rule,
+  step: Step,
+  max_distance: u32,
+  spacing: Spacing,
+) -> Shift? {
+  spec most = Int(max_distance / step)
+
+  proved require image.is_well_formed(), trap.start == trap.end
+  claim if result is some(shift) {
+    placed(trap, shift.aim(trap, spacing), spacing) == shift.string
+  }
+
+  claim if result is some(shift) { is_allowed(shift, image, rule, step, max_distance) }
+  claim every steps in -most..=most {
+    every way: Way {
+      aim = Aim { way, distance: steps * step }
+      if is_free(image, trap, rule, aim, spacing) {
+        result is some(shift) and not is_tried_before(aim, shift.aim(trap, spacing))
+      }
+    }
+  }
+
+  var blockers: [Gear?; 4] = [none; 4]
+  for count in 0..=Int(max_distance / step) {
+    invariant every blocker in blockers { is_none_or_recorded(image, blocker) }
+    invariant every steps in 1 - count..count {
+      every way: Way {
+        not is_free(image, trap, rule, Aim { way, distance: steps * step }, spacing)
+      }
+    }
+
+    found = first_of_four(image, trap, rule, count * step, spacing, edit blockers)
+    if found is not none { return found }
+  }
+
+  none
+}
+
+// The first free place that's this far east, west, north or south. Each has its own last blocker.
+fn first_of_four(
+  image: Image,
+  trap: Segment,
+  rule: Rule,
+  distance: Int,
+  spacing: Spacing,
+  edit blockers: [Gear?; 4],
+) -> Shift? {
+  proved require image.is_well_formed(), trap.start == trap.end, 0 <= distance < 1 << 32
+  proved require every blocker in blockers { is_none_or_recorded(image, blocker) }
+  claim every blocker in blockers { is_none_or_recorded(image, blocker) }
+  claim if result is some(shift) {
+    shift.distance.abs() == distance
+      and placed(trap, shift.aim(trap, spacing), spacing) == shift.string
+      and (not image.is_complete() or search.is_unblocked(image, shift.string, rule))
+  }
+
+  claim every aim: Aim {
+    if aim.distance.abs() == distance and is_free(image, trap, rule, aim, spacing) {
+      result is some(shift) and not is_tried_before(aim, shift.aim(trap, spacing))
+    }
+  }
+
+  for which, (east, north) in [(1, 0), (-1, 0), (0, 1), (0, -1)] {
+    invariant every blocker in blockers { is_none_or_recorded(image, blocker) }
+    invariant every aim: Aim {
+      if aim.distance.abs() == distance and turn_of(aim) < which {
+        not is_free(image, trap, rule, aim, spacing)
+      }
+    }
+
+    shift = moved(trap, east * distance, north * distance)
+    signed = (east + north) * distance
+    spec tried = Aim { way: if north == 0 { :sideways } else { :lengthways }, distance: signed }
+    prove shift == shifted(trap, tried), distance == 0 or turn_of(tried) == which by { cases which }
+    if clear_place(image, shift, rule, spacing, edit blockers[which]) is some(string) {
+      return Shift { distance: signed, string }
     }
   }
 
@@ -210,15 +363,11 @@ spec fn is_to_starboard(x: F64, y: F64, east: F64, north: F64) -> Bool {
     and x * north - y * east > 0.0
 }
 
-// A string of no length is taken to head north.
 fn starboard_of(string: Segment) -> Direction {
-  spec east = F64(string.dx())
-  spec north = if string.start == string.end { 1.0 } else { F64(string.dy()) }
-
+  proved require string.start != string.end
   claim never panics
-  claim is_to_starboard(result.x, result.y, east, north)
+  claim is_to_starboard(result.x, result.y, F64(string.dx()), F64(string.dy()))
 
-  if string.is_trap() { return Direction { x: 1.0, y: 0.0 } }
   dx = F64(string.dx())
   dy = F64(string.dy())
   length = (dx * dx + dy * dy).sqrt()

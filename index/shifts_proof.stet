@@ -4,9 +4,11 @@
 part of shifts
 
 proof fn stays_out_of_range(string: Segment, nearer: u32, farther: u32) {
-  require 0 < nearer <= farther
-  claim if shifted(string, nearer) is none { shifted(string, farther) is none }
-  claim if shifted(string, -Int(nearer)) is none { shifted(string, -Int(farther)) is none }
+  require string.start != string.end, 0 < nearer <= farther
+  claim if shifted(string, sideways(nearer)) is none { shifted(string, sideways(farther)) is none }
+  claim if shifted(string, sideways(-Int(nearer))) is none {
+    shifted(string, sideways(-Int(farther))) is none
+  }
 
   parts_grow(nearer, farther, starboard_of(string).x)
   parts_grow(nearer, farther, starboard_of(string).y)

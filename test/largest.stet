@@ -42,4 +42,8 @@ fn main() {
   shift = chart.find_clear_shift(heading_west, 100_000, 1_000_000, spacing: 1_000_000)
   insist(shift?.distance == 500_000, "the first shift whose mark is clear is taken")
   insist(shift?.string == Segment(0, 33_000_000, -9, 33_000_000), "it starts on that mark")
+
+  // Every string runs east and west, so a trap among the first few has to go south.
+  beside = chart.find_clear_shift(Segment(0, 1, 0, 1), 1, 5)
+  insist(beside?.string == Segment(0, -1, 0, -1), "a single trap goes south")
 }

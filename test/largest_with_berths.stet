@@ -56,4 +56,8 @@ fn main() {
   heading_west = Segment(0, 30_490_000, -9, 30_490_000)
   marked = chart.find_shift_with_berth(heading_west, 1_000_000, 10_000, 50_000, spacing: 1_000_000)
   insist(marked?.string == Segment(0, 31_000_000, -9, 31_000_000), "the next mark keeps its berth")
+
+  trap = Segment(0, i32(last + 2_000_000), 0, i32(last + 2_000_000))
+  beside = chart.find_shift_with_berth(trap, 1_000_000, step: 1, max_distance: 5)
+  insist(beside?.move_from(trap).north == 1, "a single trap goes north")
 }
