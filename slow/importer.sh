@@ -1,6 +1,7 @@
 #!/bin/sh
-# Proves and runs README.md's example in a project of its own. An importer has neither the saved
-# proofs nor this folder's cache, so a proof that passes here can still fail there.
+# Releases and runs README.md's example in a project of its own, with `must not panic` and without.
+# An importer has neither the saved proofs nor this folder's cache, and proves the package's guards
+# by stricter rules, so a proof that passes here can still fail there.
 set -e
 package=$(cd "$(dirname "$0")/.." && pwd)
 scratch=$(mktemp -d)
@@ -11,11 +12,13 @@ stet new "$scratch/plotter" tool empty
 cd "$scratch/plotter"
 stet add "$package" harbor/harborlines
 rm -f src/*.tests
-sed -n '/^```stet/,/^```$/p' "$package/README.md" | grep -v '^```' > src/main.stet
-stet prove
 
-stet run src/main.stet > printed.txt
-diff printed.txt - <<END
+for first_line in 'must not panic' ''; do
+  echo "$first_line" > src/main.stet
+  sed -n '/^```stet/,/^```$/p' "$package/README.md" | grep -v '^```' >> src/main.stet
+  stet release
+  out/main > printed.txt
+  diff printed.txt - <<END
 crosses [0]
 string 0 is 0 away
 string 1 is 10 away
@@ -23,3 +26,4 @@ move 25 east and 0 north, to starboard
 move 30 east and 0 north, to starboard
 start at (120, -10)
 END
+done
