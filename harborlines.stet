@@ -6,6 +6,8 @@
 
 pub module
 
+must not panic
+
 import ./index/berths { are_too_close }
 import ./index/geometry { share_a_point }
 import ./index/image { Image, is_damaged_copy }
