@@ -33,6 +33,7 @@ pub spec fn field(bytes: [u8], at_bit: Int, width: Int) -> Int {
 }
 
 pub inline fn read(bytes: [u8], at_bit: Int, width: Width) -> Field {
+  proved require 0 <= at_bit, at_bit / 8 + 8 <= bytes.size
   claim result == field(bytes, at_bit, width) by { one_load_reads_a_field(bytes, at_bit, width) }
 
   word = bytes.load_le64(at_bit >> 3) >> (at_bit & 7)

@@ -84,11 +84,16 @@ pub spec fn Grid.key_of(self, spot: Spot, depth: Int) -> Int {
 
 pub fn Grid.deepest(self) -> Depth { min(@level, depth_limit) }
 
-pub fn Grid.side(self, square: Square) -> Int { 1 << (@level - square.depth) }
+pub fn Grid.side(self, square: Square) -> Int {
+  proved require square.depth <= @level
+
+  1 << (@level - square.depth)
+}
 
 // Whether a segment has any point in a square. A square includes all four of its edges, since two
 // strings can cross between one whole number and the next. A margin moves each edge outward.
 pub inline fn Grid.touches(self, square: Square, segment: Segment, margin: Margin = 0) -> Bool {
+  proved require square.depth <= @level
   claim every spot: Spot {
     if @covers(square, spot) and passes_near(segment, margin, spot) { result }
   } by {
@@ -119,6 +124,7 @@ pub fn Square.new(column: u32, row: u32, depth: Depth) -> Square {
 
 pub fn Square.quarter(self, which: Int) -> Square {
   require 0 <= which < 4
+  proved require @depth < depth_limit
   claim result.depth == @depth + 1, result.column / 2 == @column, result.row / 2 == @row
   claim every depth in result.depth..=depth_limit {
     which > 0 or result.first_key(depth) == @first_key(depth)

@@ -248,7 +248,11 @@ fn seal(edit bytes: List<u8>, signature: u32) {
   bytes.store_le32(layout.checksum_at, checksum(bytes))
 }
 
-fn checksum(bytes: [u8]) -> u32 { crc.crc32(0, bytes[layout.checked_from..]) }
+fn checksum(bytes: [u8]) -> u32 {
+  proved require bytes.size >= layout.checked_from
+
+  crc.crc32(0, bytes[layout.checked_from..])
+}
 
 pub type Damaged = not_an_index | wrong_size | wrong_checksum | malformed
 

@@ -132,6 +132,7 @@ pub spec fn Table.field(self, bytes: [u8], index: Int) -> Int {
 }
 
 pub inline fn Table.read(self, bytes: [u8], index: Int) -> bits.Field {
+  proved require 0 <= index <= 1 << 32, (@start + index * @width) / 8 + 8 <= bytes.size
   claim result == @field(bytes, index)
 
   bits.read(bytes, @start + index * @width, @width)

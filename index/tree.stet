@@ -227,6 +227,14 @@ fn Leaf.quarter(self, which: Int, strings: [Segment], grid: Grid) -> Leaf {
   }
 
   numbers = @numbers.filter(number => grid.touches(square, strings[number]))
+  prove every number in @numbers {
+    every spot: Spot {
+      if grid.covers(square, spot) and passes_through(strings[number], spot) {
+        grid.touches(square, strings[number]) and is_listed(numbers, number)
+      }
+    }
+  }
+
   Leaf { square, allowance: numbers.size, numbers }
 }
 
