@@ -17,6 +17,7 @@ None.
 11. When I give no spacing, or a spacing of 1, every answer for a string that has a length is as it was before there were spacings, and a single trap is moved to no mark.
 12. I'm told that my string is unmoved only if it's just where I proposed it, and a side that I'm told is the side that the suggestion lies on.
 13. A single trap gets none only if every place that's to be tried, in all four directions, is blocked or out of range.
+14. A plotter that must not panic can load any bytes and ask any question.
 
 ## Other rules
 - A string is straight. A bent one is shared as legs, each with its own number.

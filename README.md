@@ -4,7 +4,7 @@ Tells a small chart plotter which strings of lobster traps a new string would cr
 It packs the shared strings and a linear quadtree of them into one run of bytes, within a size that you choose. The quadtree has no pointers. It's a sorted list of squares, split where strings crowd, and each square has a gap-coded list of string numbers. Queries read those bytes in place.
 
 ## Using it
-Add it to your program with `stet add PATH/TO/THIS/FOLDER harbor/harborlines`. Your first `stet prove` then takes about a minute longer, since it checks the conditions that the package's functions put on each other.
+Add it to your program with `stet add PATH/TO/THIS/FOLDER harbor/harborlines`. That and your first `stet prove` take a minute or two, since they check the package's guards and the conditions that its functions put on each other.
 
 ```stet
 import harbor/harborlines { Gear, Move, Segment }
@@ -57,6 +57,8 @@ A string is a straight `Segment` between two points. Coordinates are any `i32`, 
 A berth is the room that a string needs on every side, ends included, in the same unit. `Gear` is a string with its berth, which is 0 if you leave it out. Two strings are too close when the least distance between them is at most their two berths added together.
 
 A berth has to be from 0 to 1,000,000, `spacing` from 1 to 1,000,000, `step` at least 1 and `max_bytes` at least 0, or the call panics in your code, so check a number that someone typed.
+
+A program that says `must not panic` can make every call below, and be released, once it has shown that those numbers are in range. `Berth.of(n)`, `Spacing.of(n)`, `Step.of(n)` and `Size.of(n)` do that, and return none for one that isn't. slow/aboard.stet is such a program.
 
 | Call | What it does |
 |-|-|
@@ -141,8 +143,8 @@ These hold for all strings, coordinates, berths, spacings and budgets, short of 
 - **The index keeps to its budget and to 512 MiB,** and every string and berth reads back as it was given. `build` succeeds whenever those allow 17 bytes a string and 52 more, and `build_with_berths` whenever they allow 19 and 53.
 - **A string is listed in at most 16 squares on average,** in any chart that's built, however the strings lie and however large the budget is.
 - **A chart that arrives whole is accepted,** and is the same chart. One that's cut short, has bytes added to its end or has any one byte changed is refused.
-- **No strings or bytes can crash it.** Building, `load` and the six queries always end, and neither they nor `string` or `berth` can panic, even on forged bytes. A berth, `spacing`, `step` or `max_bytes` that's out of range still panics, in your code.
-- `is_clear`, `keeps_berth` and both searches for a shift use no heap.
+- **No strings or bytes can crash it.** No call can panic, even on forged bytes, and building, `load` and the six queries always end. A berth, `spacing`, `step` or `max_bytes` that's out of range still panics, in your code.
+- `is_clear`, `keeps_berth`, both searches for a shift and `move_from` use no heap.
 
 ### Where the proofs stop
 - **A forged index can hide a string.** `load` doesn't check that each string is listed in the right squares. On bytes that this package didn't build, a reported string is still one that the chart has, and really crosses or is too close. But one may be missed, and so a shift may not be clear.
@@ -154,6 +156,7 @@ These hold for all strings, coordinates, berths, spacings and budgets, short of 
 - That the bytes follow the format in index/layout.stet, and that `Damaged` names the right cause.
 - That a chart whose berths are all 0 has the same bytes as before there were berths, and that one saved then still loads.
 - That crowded squares are split, fullest first, and that it's the widest berths that are set apart. These affect only size and speed.
+- That an importer which says `must not panic` can be released. Its own release then proves that it can't panic.
 - That the memory which `crossings` and `too_close` use is in step with their answers.
 
-The tests also compare each query with a plain version that tests every string and is exact, and the scripts in test/ build, load and query an index of 512 MiB, with berths and without. slow/importer.sh, which you run by hand, proves and runs the example above as an importer would.
+The tests also compare each query with a plain version that tests every string and is exact, and the scripts in test/ build, load and query an index of 512 MiB, with berths and without. slow/importer.sh, which you run by hand, releases and runs the example above as an importer would, with `must not panic` and without, and two programs with that line which make every call.

@@ -6,6 +6,8 @@
 
 pub module
 
+// An importer that has this line proves the guards again, and can't use a `proved require` that
+// calls ordinary code, even through a spec function. Only slow/importer.sh shows that mistake.
 must not panic
 
 import ./index/berths { are_too_close }

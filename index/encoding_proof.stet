@@ -11,7 +11,9 @@ spec fn describes(header: Header, strings: [Segment], grown: Tree) -> Bool {
 }
 
 spec fn fits_fields(header: Header, string: Segment) -> Bool {
-  header.grid.holds(string) and string.extent() <= header.longest
+  header.grid.holds(string)
+    and -header.longest <= string.end.x - string.start.x <= header.longest
+    and -header.longest <= string.end.y - string.start.y <= header.longest
 }
 
 spec fn has_strings(

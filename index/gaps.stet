@@ -10,7 +10,7 @@ part gaps_proof
 
 import ./bits
 
-const prefix_bits = 5
+pub const prefix_bits = 5
 
 type GapWidth = Int where 1 <= it <= 32
 

@@ -35,10 +35,11 @@ spec fn widest_gap(numbers: [u32], count: Int) -> Int {
   if count <= 0 { 1 } else { max(widest_gap(numbers, count - 1), gap(numbers, count - 1)) }
 }
 
+// This can't call bit_width (see the top of harborlines.stet).
 spec fn width_for(numbers: [u32]) -> Int {
   claim 1 <= result <= 32
 
-  u64(widest_gap(numbers, numbers.size)).bit_width()
+  64 - u64(widest_gap(numbers, numbers.size)).leading_zeros()
 }
 
 // Whether the list at `start` has the right width for these numbers, and their first `count` gaps.

@@ -84,6 +84,8 @@ pub spec fn Grid.key_of(self, spot: Spot, depth: Int) -> Int {
 
 pub fn Grid.deepest(self) -> Depth { min(@level, depth_limit) }
 
+pub spec fn Grid.can_split(self, square: Square) -> Bool { square.depth < min(@level, depth_limit) }
+
 pub fn Grid.side(self, square: Square) -> Int {
   proved require square.depth <= @level
 

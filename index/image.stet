@@ -6,7 +6,7 @@ import crc
 import ./berths { Berth, Gear, widest_berth }
 import ./bits
 import ./gaps
-import ./geometry { Segment }
+import ./geometry { Point, Segment }
 import ./grid { Depth, Grid }
 import ./layout { Header, Layout, Table }
 import ./spots { Spot, passes_through }
@@ -150,7 +150,8 @@ fn write_strings(
 ) {
   proved require writer.position() == places.strings_start
   proved require every berth in berths { berth < 1 << header.berth_width }
-  proved require places == header.layout(), every string in strings { fits_fields(header, string) }
+  proved require places.has_room_for_strings(header),
+    every string in strings { fits_fields(header, string) }
   claim never panics
   claim writer.follows(old writer)
   claim writer.position() == places.strings_start + strings.size * places.string_width
@@ -399,7 +400,7 @@ pub inline fn Image.gear(self, number: Int) -> Gear {
 }
 
 inline fn read_berth(bytes: [u8], header: Header, places: Layout, number: Int) -> BerthField {
-  proved require places == header.layout(), bytes.size == places.size
+  proved require places.has_room_for_strings(header), bytes.size == places.size
   proved require 0 <= number < header.string_count
   claim never panics
   claim result == berth_field(bytes, header, places, number)

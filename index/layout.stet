@@ -150,8 +150,17 @@ pub data Layout {
   size: Size,
 }
 
+// Whether the strings' fields are wide enough for the header's numbers, and end before the padding.
+pub spec fn Layout.has_room_for_strings(self, header: Header) -> Bool {
+  @position_width == header.grid.level
+    and 2 * header.longest < 1 << @delta_width
+    and @string_width == 2 * (@position_width + @delta_width) + header.berth_width
+    and @strings_start + header.string_count * @string_width <= 8 * (@size - bits.padding)
+}
+
 pub fn Header.layout(self) -> Layout {
   claim never panics
+  claim result.has_room_for_strings(self)
 
   strings_start = 8 * (plain_header_size + min(@berth_width, 1))
   delta_width = bits.width_of(2 * Int(@longest))

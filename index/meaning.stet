@@ -2,12 +2,15 @@
 
 part of image
 
-// The string that has this number.
+// The string that has this number. This can't call Segment.new (see the top of harborlines.stet).
 pub spec fn Image.recorded(self, number: Int) -> Segment {
   opaque
 
   (x, y, dx, dy) = fields_at(@bytes, @header, @layout, number)
-  Segment(i32.wrap(x), i32.wrap(y), i32.wrap(x + dx), i32.wrap(y + dy))
+  Segment {
+    start: Point { x: i32.wrap(x), y: i32.wrap(y) },
+    end: Point { x: i32.wrap(x + dx), y: i32.wrap(y + dy) },
+  }
 }
 
 // The berth that the string with this number has.

@@ -86,17 +86,13 @@ pub spec fn tile_the_keys(leaves: [Leaf], depth: Depth) -> Bool {
 // tight budget is spent where it saves the most.
 pub fn grow(strings: [Segment], grid: Grid, fits: fn(Totals) -> Bool) -> Tree {
   proved require every string in strings { grid.holds(string) }
-  proved require fits(Totals.of_one_square(strings.size))
-  proved require Totals.of_one_square(strings.size).fit_a_header()
-  proved require every totals: Totals {
-    if totals.depth > 0 and fits(totals) { totals.fit_a_header() }
-  }
-
+  proved require gaps.prefix_bits + strings.size < 1 << 32
   claim never panics
   claim terminates
   claim result.is_right_for(strings, grid)
   claim listings_of(result.leaves) <= listings_per_string * strings.size
-  claim fits(result.totals), result.totals.fit_a_header()
+  claim result.totals.fit_a_header()
+  claim result.totals == Totals.of_one_square(strings.size) or fits(result.totals)
 
   root = Leaf {
     square: whole_harbor,
@@ -109,7 +105,7 @@ pub fn grow(strings: [Segment], grid: Grid, fits: fn(Totals) -> Bool) -> Tree {
   var waiting = Heap.of([root], is_fuller), leaves = List<Leaf>()
   while waiting.pop(is_fuller) is some(leaf) {
     decreases work_left(waiting.items())
-    invariant fits(totals), totals.fit_a_header()
+    invariant totals.fit_a_header(), totals == Totals.of_one_square(strings.size) or fits(totals)
     invariant totals.square_count == waiting.size + leaves.size, totals.depth <= grid.level
     invariant totals.list_bits == list_bits_of(waiting.items()) + list_bits_of(leaves)
     invariant allowance_of(waiting.items()) + allowance_of(leaves)
@@ -130,7 +126,8 @@ pub fn grow(strings: [Segment], grid: Grid, fits: fn(Totals) -> Bool) -> Tree {
 
     if is_crowded(leaf, strings, grid) and split(leaf, strings, grid) is some(quarters) {
       grown = totals.after_split(leaf, quarters)
-      if fits(grown) {
+      fits_a_header = grown.square_count < 1 << 32 and grown.list_bits < 1 << 32
+      if fits_a_header and fits(grown) {
         totals = grown
         spec before = waiting.items()
         spec added = quarters
@@ -171,7 +168,7 @@ fn is_fuller(a: Leaf, b: Leaf) -> Bool { a.numbers.size > b.numbers.size }
 fn is_crowded(leaf: Leaf, strings: [Segment], grid: Grid) -> Bool {
   proved require leaf.lists_its_strings(strings, grid), leaf.square.depth <= grid.level
   claim never panics
-  claim if result { leaf.square.depth < grid.deepest() }
+  claim if result { grid.can_split(leaf.square) }
 
   if leaf.square.depth == grid.deepest() { return false }
   longest = 2 * grid.side(leaf.square)
@@ -181,7 +178,7 @@ fn is_crowded(leaf: Leaf, strings: [Segment], grid: Grid) -> Bool {
 // Returns none if the quarters would list more than the leaf's allowance. Otherwise they share it
 // by their sizes, so that a busy part of the harbor uses up only its own share.
 fn split(leaf: Leaf, strings: [Segment], grid: Grid) -> List<Leaf>? {
-  proved require leaf.lists_its_strings(strings, grid), leaf.square.depth < grid.deepest()
+  proved require leaf.lists_its_strings(strings, grid), grid.can_split(leaf.square)
   claim never panics
   claim if result is some(quarters) {
     are_quarters(quarters, leaf.square) and allowance_of(quarters) <= leaf.allowance
@@ -214,7 +211,7 @@ fn share_of(allowance: Size, size: Size, total: Size) -> Size {
 }
 
 fn Leaf.quarter(self, which: Int, strings: [Segment], grid: Grid) -> Leaf {
-  proved require 0 <= which < 4, @lists_its_strings(strings, grid), @square.depth < grid.deepest()
+  proved require 0 <= which < 4, @lists_its_strings(strings, grid), grid.can_split(@square)
   claim never panics
   claim result.square.depth == @square.depth + 1, result.square.path() == 4 * @square.path() + which
   claim result.lists_its_strings(strings, grid), result.numbers.size <= @numbers.size

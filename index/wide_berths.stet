@@ -25,7 +25,9 @@ pub spec fn WideBerths.are_right_for(self, bytes: [u8], header: Header, places: 
 type Candidate { number: u32, berth: BerthField }
 
 fn find_wide_berths(bytes: [u8], header: Header, places: Layout) -> WideBerths {
-  proved require header.is_possible(), places == header.layout(), bytes.size == places.size
+  proved require header.is_possible(),
+    places.has_room_for_strings(header),
+    bytes.size == places.size
   claim never panics
   claim terminates
   claim result.are_right_for(bytes, header, places)
