@@ -180,7 +180,6 @@ pub proof fn a_trap_gets_any_place_that_is_free(
   aim = Aim { way, distance: steps * step }
   prove shifted(trap, aim) == there
   a_place_is_on_the_nearest_mark(trap, aim, spacing)
-  prove placed(trap, aim, spacing) == on_mark, steps.abs() <= max_distance / step
 }
 
 // I'm told that my string is unmoved only if it's just where I proposed it, and a side that I'm

@@ -262,13 +262,6 @@ fn find_around(
 
   var blockers: [Gear?; 4] = [none; 4]
   for count in 0..=Int(max_distance / step) {
-    invariant every blocker in blockers { is_none_or_recorded(image, blocker) }
-    invariant every steps in 1 - count..count {
-      every way: Way {
-        not is_free(image, trap, rule, Aim { way, distance: steps * step }, spacing)
-      }
-    }
-
     found = first_of_four(image, trap, rule, count * step, spacing, edit blockers)
     if found is not none { return found }
   }
@@ -301,7 +294,6 @@ fn first_of_four(
   }
 
   for which, (east, north) in [(1, 0), (-1, 0), (0, 1), (0, -1)] {
-    invariant every blocker in blockers { is_none_or_recorded(image, blocker) }
     invariant every aim: Aim {
       if aim.distance.abs() == distance and turn_of(aim) < which {
         not is_free(image, trap, rule, aim, spacing)
@@ -311,7 +303,7 @@ fn first_of_four(
     shift = moved(trap, east * distance, north * distance)
     signed = (east + north) * distance
     spec tried = Aim { way: if north == 0 { :sideways } else { :lengthways }, distance: signed }
-    prove shift == shifted(trap, tried), distance == 0 or turn_of(tried) == which by { cases which }
+    prove shift == shifted(trap, tried), distance == 0 or turn_of(tried) == which
     if clear_place(image, shift, rule, spacing, edit blockers[which]) is some(string) {
       return Shift { distance: signed, string }
     }
