@@ -60,6 +60,8 @@ A berth has to be from 0 to 1,000,000, `spacing` from 1 to 1,000,000, `step` at 
 
 A program that says `must not panic` can make every call below, and be released, once it has shown that those numbers are in range. `Berth.of(n)`, `Spacing.of(n)`, `Step.of(n)` and `Size.of(n)` do that, and return none for one that isn't. slow/aboard.stet is such a program.
 
+A package of your own that queries a `Chart` should also call `load` somewhere, with that line or without. One that's only handed its charts fails `stet prove`, at a claim in index/image.stet.
+
 | Call | What it does |
 |-|-|
 | `build(strings, max_bytes)` | Makes a chart. Less room makes queries slower, and never changes an answer. It fails with `TooLarge`, which says how many bytes are needed, only if the strings don't fit in a single square. |
@@ -105,7 +107,7 @@ The budget covers the index. Building took about 100 bytes of memory a string in
 
 If many long strings share a channel or meet at one point, a query there can be slower than testing every string. It was 30 times slower in the worst trial.
 
-Either search for a shift can take time for every multiple of `step` up to `max_distance`, so keep that count modest. A step of 1 across the whole range of coordinates took two minutes. A spacing added up to a tenth to most searches in these trials, and 0.6 µs to one that tried every place.
+Either search for a shift can take time for every multiple of `step` up to `max_distance`, so keep that count modest. A step of 1 across the whole range of coordinates took two minutes, and three for a single trap. A spacing added up to a tenth to most searches in these trials, and 0.6 µs to one that tried every place.
 
 ### With berths
 These are the same harbors, with berths of 2 to 10 m, and 5 m for the proposed string. The widest possible berth is 100 km here, which covers the whole of a smaller harbor and leaves no place to shift to. The last column is for one place, and a search for a shift tries up to 81.
