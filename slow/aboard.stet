@@ -13,7 +13,7 @@ fn parse(numbers: [Int]) -> Question? {
   trap = Segment(try i32.of(x), try i32.of(y), try i32.of(x), try i32.of(y))
   Question {
     mine: Gear { string: trap, berth: try Berth.of(berth) },
-    step: try Step.of(try u32.of(step)),
+    step: try Step.of(step),
     max_distance: try u32.of(max_distance),
     spacing: try Spacing.of(spacing),
   }
