@@ -77,7 +77,7 @@ A package of your own that queries a `Chart` should also call `load` somewhere, 
 | `chart.string(number)`, `berth(number)`, `string_count()`, `square_count()` | Read the chart back. |
 | `a.crosses(b)`, `a.is_too_close(b)` | Test two segments, or two of `Gear`, with no chart. |
 
-`crossings`, `is_clear` and `find_clear_shift` ignore berths. Charts that were saved before there were berths still load, with berths of 0. A plotter from before then can load a new chart only if its berths are all 0.
+`crossings`, `is_clear` and `find_clear_shift` ignore berths. Charts that were saved before there were berths still load, with berths of 0. A plotter from before then can load a new chart only if its berths are all 0, and refuses any other as being in another version of the format.
 
 A chart knows only the strings that were shared, and nothing of land, depth or drift. To add or haul a string, build a new one. Its checksum catches accidents, and not forgery.
 
@@ -92,6 +92,13 @@ Give either search a `spacing`, in the unit of the coordinates, and its suggesti
 The same shifts are tried, in the same order. Each is moved, whole, to start at the nearest mark, with a tie going east or north, and it's there that it has to be clear or keep its berth. It's skipped if an end would be out of range, before or after that move. The string keeps its heading and length, so its far end needn't be on a mark.
 
 `distance` is still the multiple of `step`, and `max_distance` still limits that. The move to the mark adds up to half the spacing along each axis, so **tell the skipper what `move_from` says, and don't steer by `distance`.** A distance to port can end on a mark that lies to starboard. A distance of 0 says that the nearest mark is clear, and only `:unmoved` says that your string is clear where you proposed it. And a string that is clear there may get a longer shift, or none, if its mark isn't.
+
+## Limits
+- **A bent string has to be shared as legs,** each with its own number. A search moves one leg at a time, so legs that are shifted may no longer join.
+- **Clear only means not touching.** A suggestion from `find_clear_shift` can lie a tiny fraction of a unit from another string. With a spacing, the move to a mark can even take it into a berth that it was keeping. Only `find_shift_with_berth` keeps strings apart.
+- **One crew's berth can close the harbor.** If it covers every place that's tried, `find_shift_with_berth` returns none, and `too_close` names the cause.
+- **None doesn't mean that there's no room.** A search can step over a gap that's narrower than `step`.
+- **A search never gives up early, and can't be stopped,** even if it has billions of steps to try. Near the edge of the range, a spacing can turn a search that would end at once into one that tries them all.
 
 ## Size and speed
 These are from bench/main.stet, on one core of an x86-64 server. Its strings are 50 to 300 m long, in decimeters, and its queries fall where they're crowded. The sizes include the strings, which would take 16 bytes each unpacked.
