@@ -19,6 +19,11 @@ test "a chart reports what a string crosses, touches and overlaps" {
   expect chart.string(3) is none and chart.string(-1) is none
 }
 
+test "a string through the joint of a bent one crosses both of its legs" {
+  chart = build([Segment(0, 0, 100, 0), Segment(100, 0, 100, 80)], roomy)
+  expect chart.crossings(Segment(90, -10, 110, 10)) == [0, 1]
+}
+
 test "an empty harbor is clear" {
   chart = build([], roomy)
   expect chart.crossings(Segment(0, 0, 0, 0)) == []

@@ -24,6 +24,12 @@ test "berths add up, and the questions about crossing ignore them" {
   expect chart.crossings(proposed) == [] and chart.is_clear(proposed)
 }
 
+test "identical strings keep their own berths" {
+  shared = [0, 9, 4].map(berth => Gear { string: Segment(0, 0, 100, 0), berth })
+  expect report(build_with_berths(shared, roomy), Segment(0, 6, 100, 6), 2)
+    == [(1, 6, false), (2, 6, false)]
+}
+
 test "ends are round" {
   chart = build([Segment(0, 0, 100, 0)], roomy)
   expect report(chart, Segment(103, 4, 103, 50), 5) == [(0, 5, false)]

@@ -108,6 +108,22 @@ test "a chart that was saved before there were berths loads, and is still built 
   expect build_with_berths(shared, 52).bytes() == saved
 }
 
+test "a chart that was saved with berths loads, and is still built the same" {
+  saved = codec.from_hex(
+    "48424c3247b676ef000000000000000064000000020000000100000007000000070004000032190028c8648a03000000000000000000"
+  ) else panic("it's hex")
+  chart = load(saved)
+  expect chart.berth(0) == 0 and chart.berth(1) == 10
+
+  shared = [
+    Gear { string: Segment(0, 0, 100, 0) },
+    Gear { string: Segment(0, 20, 100, 20), berth: 10 },
+  ]
+
+  expect build_with_berths(shared, 54).bytes() == saved
+  expect build_with_berths(shared, 53) fails TooLarge { needed: 54, allowed: 53 }
+}
+
 test "an index that's given the other version's signature is refused" {
   var bytes = sample_bytes()
   bytes[3] = if bytes[3] == '1' { '2' } else { '1' }

@@ -22,6 +22,11 @@ test "a move astern is along the string's own line" {
     == (0, Segment(0, 0, 0, 100), Move { east: 0, north: -4, side: :along })
 }
 
+test "a move ahead is along the string's own line, even on a slant" {
+  expect advice([], Segment(7, 6, 67, 86), 5, 0, spacing: 10)
+    == (0, Segment(10, 10, 70, 90), Move { east: 3, north: 4, side: :along })
+}
+
 test "a hair to port is to port" {
   proposed = Segment(-2_000_000_001, -2_000_000_001, 2_000_000_000, 1_999_999_999)
   expect advice([], proposed, 5, 0, spacing: 10)?.2 == Move { east: 1, north: 1, side: :port }

@@ -1,7 +1,8 @@
-import harborlines { Gear, Segment, Shift, Step, build, build_with_berths }
+import harborlines { Gear, Move, Segment, Shift, Step, build, build_with_berths }
 import random
 import ./plain
 import ./samples { Waters, all_waters, highest, lowest }
+import ./searches { advice }
 
 fn shift_among(strings: [Segment], proposed: Segment, step: Step, max_distance: u32) -> Shift? {
   build(strings, 1 << 20).find_clear_shift(proposed, step, max_distance)
@@ -31,6 +32,13 @@ test "a shift may go as far as max_distance, and no farther" {
   expect shift_among(across, northward, 10, 30)?.distance == 30
   expect shift_among(across, northward, 10, 29) is none
   expect shift_among(across, northward, 31, 30) is none
+}
+
+test "a step can pass over a gap that's narrower than itself" {
+  either_side = [Segment(-100, 50, 6, 50), Segment(9, 50, 100, 50)]
+  expect advice(either_side, northward, 5, 50) is none
+  expect advice(either_side, northward, 1, 50)
+    == (7, Segment(7, 0, 7, 100), Move { east: 7, north: 0, side: :starboard })
 }
 
 test "a slanted string moves at right angles to itself" {

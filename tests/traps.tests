@@ -1,5 +1,5 @@
 // Where a single trap goes, which is any of four ways.
-import harborlines { Gear, Move, Segment, build, build_with_berths }
+import harborlines { Gear, Move, Segment, Shift, build, build_with_berths }
 import random
 import ./plain
 import ./samples { Waters, highest, lowest, trap }
@@ -40,6 +40,24 @@ test "a trap in the corner of the range goes south" {
   recorded = Segment(2_147_483_000, highest, highest, highest)
   expect advice([recorded], trap(highest, highest), 5, 20)
     == (-5, trap(highest, 2_147_483_642), Move { east: 0, north: -5, side: :along })
+}
+
+test "a trap's longest step takes it from one end of the range to the other" {
+  southern_edge = Segment(lowest, lowest, highest, lowest)
+  expect advice([southern_edge], trap(lowest, lowest), 4_294_967_295, 4_294_967_295)
+    == (4_294_967_295, trap(lowest, highest), Move { east: 0, north: 4_294_967_295, side: :along })
+}
+
+test "a trap goes to a farther mark if it has to keep two berths" {
+  chart = build_with_berths([Gear { string: tideway, berth: 12 }], 1 << 20)
+  mine = trap(3, -2)
+  kept = chart.find_shift_with_berth(mine, 3, 5, 50, spacing: 10)
+  expect kept == Shift { distance: -15, string: trap(0, -20) }
+  expect kept?.move_from(mine) == Move { east: -3, north: -18, side: :port }
+
+  clear = chart.find_clear_shift(mine, 5, 50, spacing: 10)
+  expect clear == Shift { distance: -5, string: trap(0, -10) }
+  expect clear?.move_from(mine) == Move { east: -3, north: -8, side: :port }
 }
 
 test "a trap goes to the first of its places that's free, and there's one if any is" (seed: Int) {
