@@ -1,37 +1,33 @@
-import harborlines { Gear, Move, Segment, Shift, Step, build, build_with_berths }
+import harborlines { Gear, Move, Segment, Shift, build, build_with_berths }
 import random
 import ./plain
 import ./samples { Waters, all_waters, highest, lowest }
-import ./searches { advice }
-
-fn shift_among(strings: [Segment], proposed: Segment, step: Step, max_distance: u32) -> Shift? {
-  build(strings, 1 << 20).find_clear_shift(proposed, step, max_distance)
-}
+import ./searches { advice, expect_plain_shifts, suggestion }
 
 const northward = Segment(0, 0, 0, 100)
 
 test "a string that's already clear stays where it is" {
-  expect shift_among([Segment(1, 0, 1, 100)], northward, 5, 0)
+  expect suggestion([Segment(1, 0, 1, 100)], northward, 5, 0)
     == Shift { distance: 0, string: northward }
 }
 
 test "the nearer side wins, and touching an end isn't clear" {
-  shift = shift_among([Segment(-10, 50, 30, 50)], northward, 5, 100)
+  shift = suggestion([Segment(-10, 50, 30, 50)], northward, 5, 100)
   expect shift == Shift { distance: -15, string: Segment(-15, 0, -15, 100) }
 }
 
 test "a tie goes to starboard, whichever way the string heads" {
   across = [Segment(-7, 50, 7, 50)]
-  expect shift_among(across, northward, 10, 10)?.string == Segment(10, 0, 10, 100)
-  expect shift_among(across, Segment(0, 100, 0, 0), 10, 10)?.string == Segment(-10, 100, -10, 0)
-  expect shift_among(across, Segment(0, 50, 0, 50), 10, 10)?.string == Segment(10, 50, 10, 50)
+  expect suggestion(across, northward, 10, 10)?.string == Segment(10, 0, 10, 100)
+  expect suggestion(across, Segment(0, 100, 0, 0), 10, 10)?.string == Segment(-10, 100, -10, 0)
+  expect suggestion(across, Segment(0, 50, 0, 50), 10, 10)?.string == Segment(10, 50, 10, 50)
 }
 
 test "a shift may go as far as max_distance, and no farther" {
   across = [Segment(-25, 50, 25, 50)]
-  expect shift_among(across, northward, 10, 30)?.distance == 30
-  expect shift_among(across, northward, 10, 29) is none
-  expect shift_among(across, northward, 31, 30) is none
+  expect suggestion(across, northward, 10, 30)?.distance == 30
+  expect suggestion(across, northward, 10, 29) is none
+  expect suggestion(across, northward, 31, 30) is none
 }
 
 test "a step can pass over a gap that's narrower than itself" {
@@ -43,18 +39,18 @@ test "a step can pass over a gap that's narrower than itself" {
 
 test "a slanted string moves at right angles to itself" {
   slanted = Segment(0, 0, 30, 40)
-  expect shift_among([slanted], slanted, 10, 10)?.string == Segment(8, -6, 38, 34)
-  expect shift_among([slanted], slanted, 1, 10)?.string == Segment(1, -1, 31, 39)
+  expect suggestion([slanted], slanted, 10, 10)?.string == Segment(8, -6, 38, 34)
+  expect suggestion([slanted], slanted, 1, 10)?.string == Segment(1, -1, 31, 39)
 }
 
 test "a shift never leaves the range of coordinates" {
   on_the_edge = Segment(highest, 0, highest, 9)
-  expect shift_among([on_the_edge], on_the_edge, 1, 5)?.distance == -1
-  expect shift_among([on_the_edge], on_the_edge, 0xffff_ffff, 0xffff_ffff)?.string
+  expect suggestion([on_the_edge], on_the_edge, 1, 5)?.distance == -1
+  expect suggestion([on_the_edge], on_the_edge, 0xffff_ffff, 0xffff_ffff)?.string
     == Segment(lowest, 0, lowest, 9)
 
   corner_to_corner = Segment(lowest, lowest, highest, highest)
-  expect shift_among([corner_to_corner], corner_to_corner, 1, 0xffff_ffff) is none
+  expect suggestion([corner_to_corner], corner_to_corner, 1, 0xffff_ffff) is none
 }
 
 test "a suggestion is the nearest shift that crosses nothing, and there's one if any is clear" (
@@ -63,13 +59,12 @@ test "a suggestion is the nearest shift that crosses nothing, and there's one if
   var rng = random.new(seed)
   for waters in all_waters {
     strings = waters.draw_many(rng.below(200), edit rng)
+    shared = strings.map(string => Gear { string })
     chart = build(strings, 1 << 20)
     for proposed in waters.draw_many(4, edit rng) {
       step = rng.between(1, 9)
       max_distance = rng.below(10 * step)
-      places = plain.places(proposed, step, max_distance)
-      expect chart.find_clear_shift(proposed, u32(step), u32(max_distance))
-        == places.first_where(place => plain.crossings(strings, place.string).is_empty())
+      expect_plain_shifts(chart, shared, Gear { string: proposed }, step, max_distance)
     }
   }
 }
@@ -94,7 +89,7 @@ test "a shift of any size is at right angles, and within half a unit along each 
     waters = Waters { low: -(1 << 29), high: 1 << 29, longest: 1 << rng.below(31) }
     proposed = waters.draw(edit rng)
     step = rng.between(2, 2 << bits)
-    shift = shift_among([proposed], proposed, u32(step), u32(step))
+    shift = suggestion([proposed], proposed, u32(step), u32(step))
       else panic("a string is clear of itself two units away")
 
     across = F64(proposed.end.x - proposed.start.x)
@@ -150,10 +145,7 @@ test "a suggestion is the nearest shift that keeps its berth, and there's one if
     for mine in waters.draw_gear(3, edit rng) {
       step = rng.between(1, 9)
       max_distance = rng.below(10 * step)
-      kept = plain.places(mine.string, step, max_distance)
-        .filter(shift => plain.too_close(shared, Gear { ..mine, string: shift.string }).is_empty())
-      expect chart.find_shift_with_berth(mine.string, mine.berth, u32(step), u32(max_distance))
-        == kept.first()
+      expect_plain_shifts(chart, shared, mine, step, max_distance)
     }
   }
 }

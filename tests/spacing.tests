@@ -1,7 +1,7 @@
-import harborlines { Chart, Gear, Segment, Shift, Spacing, Step, build, build_with_berths }
+import harborlines { Chart, Gear, Segment, Shift, build, build_with_berths }
 import random
-import ./plain
 import ./samples { Waters, all_waters, highest, lowest, trap }
+import ./searches { expect_plain_shifts, suggestion }
 
 const roomy = 1 << 20
 const across_both = Segment(93, -13, 93, 47)
@@ -12,20 +12,6 @@ fn two_strings() -> Chart {
     Gear { string: Segment(0, 20, 100, 20), berth: 10 },
   ]
   build_with_berths(shared, roomy)
-}
-
-// What both searches suggest, when no string has a berth.
-fn suggestion(
-  strings: [Segment],
-  proposed: Segment,
-  step: Step,
-  limit: u32,
-  spacing: Spacing = 10,
-) -> Shift? {
-  chart = build(strings, roomy)
-  shift = chart.find_clear_shift(proposed, step, limit, spacing)
-  expect chart.find_shift_with_berth(proposed, 0, step, limit, spacing) == shift
-  shift
 }
 
 test "a suggestion starts on round figures, if they're asked for" {
@@ -46,13 +32,13 @@ test "a suggestion with a berth starts on round figures" {
 }
 
 test "a string that's already clear goes to its mark" {
-  expect suggestion([], Segment(14, 26, 54, 56), 5, 0)
+  expect suggestion([], Segment(14, 26, 54, 56), 5, 0, spacing: 10)
     == Shift { distance: 0, string: Segment(10, 30, 50, 60) }
 }
 
 test "halves go east and north, even below 0" {
-  expect suggestion([], trap(15, -15), 5, 0)?.string == trap(20, -10)
-  expect suggestion([], trap(-16, -14), 5, 0)?.string == trap(-20, -10)
+  expect suggestion([], trap(15, -15), 5, 0, spacing: 10)?.string == trap(20, -10)
+  expect suggestion([], trap(-16, -14), 5, 0, spacing: 10)?.string == trap(-20, -10)
   expect suggestion([], trap(4, -5), 5, 0, spacing: 3)?.string == trap(3, -6)
   expect suggestion([], trap(-500_000, 499_999), 5, 0, spacing: 1_000_000)?.string == trap(0, 0)
 }
@@ -66,14 +52,14 @@ test "a shift to port goes to its mark" {
 }
 
 test "a mark that's out of range is skipped" {
-  expect suggestion([], trap(2_147_483_646, 0), 5, 20)
+  expect suggestion([], trap(2_147_483_646, 0), 5, 20, spacing: 10)
     == Shift { distance: -5, string: trap(2_147_483_640, 0) }
-  expect suggestion([], trap(2_147_483_646, 0), 5, 0) is none
+  expect suggestion([], trap(2_147_483_646, 0), 5, 0, spacing: 10) is none
 }
 
 test "a place is skipped if only its far end would leave the range on the way to the mark" {
-  expect suggestion([], Segment(6, 0, highest, 0), 5, 20) is none
-  expect suggestion([], Segment(0, 4, 0, lowest), 5, 20) is none
+  expect suggestion([], Segment(6, 0, highest, 0), 5, 20, spacing: 10) is none
+  expect suggestion([], Segment(0, 4, 0, lowest), 5, 20, spacing: 10) is none
 }
 
 test "a shift that's out of range is skipped, though its mark is in range" {
@@ -88,18 +74,18 @@ test "a shift that's out of range is skipped, though its mark is in range" {
 }
 
 test "the search goes on past places whose marks are out of range on both sides" {
-  expect suggestion([], trap(highest - 1, 0), 1, 20)
+  expect suggestion([], trap(highest - 1, 0), 1, 20, spacing: 10)
     == Shift { distance: -2, string: trap(2_147_483_640, 0) }
-  expect suggestion([], trap(highest, 0), 1, 20)
+  expect suggestion([], trap(highest, 0), 1, 20, spacing: 10)
     == Shift { distance: -3, string: trap(2_147_483_640, 0) }
 }
 
 test "a place that's clear is passed over if its mark isn't" {
   recorded = [Segment(10, 0, 10, 100)]
   proposed = Segment(12, 0, 12, 100)
-  expect suggestion(recorded, proposed, 2, 10)
+  expect suggestion(recorded, proposed, 2, 10, spacing: 10)
     == Shift { distance: 4, string: Segment(20, 0, 20, 100) }
-  expect suggestion(recorded, proposed, 2, 2) is none
+  expect suggestion(recorded, proposed, 2, 2, spacing: 10) is none
 }
 
 test "a place that keeps its berth is passed over if its mark doesn't" {
@@ -112,7 +98,7 @@ test "a place that keeps its berth is passed over if its mark doesn't" {
 
 test "a place that's blocked is suggested if its mark is clear" {
   proposed = Segment(12, 0, 12, 100)
-  expect suggestion([proposed], proposed, 5, 0)
+  expect suggestion([proposed], proposed, 5, 0, spacing: 10)
     == Shift { distance: 0, string: Segment(10, 0, 10, 100) }
 }
 
@@ -122,19 +108,12 @@ test "a suggestion is the first place that's clear on its mark, and there's one 
   var rng = random.new(seed)
   for waters in all_waters[..] + [Waters { low: lowest, high: lowest + 100, longest: 9 }] {
     shared = waters.draw_gear(rng.below(100), edit rng)
-    strings = shared.map(gear => gear.string)
     chart = build_with_berths(shared, roomy)
     for mine in waters.draw_gear(3, edit rng) {
       step = rng.between(1, 9)
       limit = rng.below(10 * step)
       spacing = rng.between(1, [4, 30, 1_000_000][rng.below(3)])
-      places = plain.places(mine.string, step, limit, spacing)
-      expect chart.find_clear_shift(mine.string, u32(step), u32(limit), spacing)
-        == places.first_where(place => plain.crossings(strings, place.string).is_empty())
-      expect chart.find_shift_with_berth(mine.string, mine.berth, u32(step), u32(limit), spacing)
-        == places.first_where(
-          place => plain.too_close(shared, Gear { ..mine, string: place.string }).is_empty()
-        )
+      expect_plain_shifts(chart, shared, mine, step, limit, spacing)
     }
   }
 }

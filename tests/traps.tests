@@ -1,9 +1,8 @@
 // Where a single trap goes, which is any of four ways.
 import harborlines { Gear, Move, Segment, Shift, build, build_with_berths }
 import random
-import ./plain
 import ./samples { Waters, highest, lowest, trap }
-import ./searches { advice }
+import ./searches { advice, expect_plain_shifts }
 
 const tideway = Segment(-1000, 0, 1000, 0)
 
@@ -76,20 +75,13 @@ test "a trap goes to the first of its places that's free, and there's one if any
       Gear { string, berth: rng.below(2) }
     })
 
-    strings = shared.map(gear => gear.string)
     chart = build_with_berths(shared, 1 << 20)
     for mine in Waters { ..waters, longest: 0 }.draw_many(8, edit rng) {
       step = rng.between(1, 4)
       limit = rng.below(20)
       spacing = [1, 1, 2, 5][rng.below(4)]
       berth = rng.below(3)
-      places = plain.places(mine, step, limit, spacing)
-      expect chart.find_clear_shift(mine, u32(step), u32(limit), spacing)
-        == places.first_where(place => plain.crossings(strings, place.string).is_empty())
-      expect chart.find_shift_with_berth(mine, berth, u32(step), u32(limit), spacing)
-        == places.first_where(
-          place => plain.too_close(shared, Gear { string: place.string, berth }).is_empty()
-        )
+      expect_plain_shifts(chart, shared, Gear { string: mine, berth }, step, limit, spacing)
     }
   }
 }
