@@ -1,8 +1,7 @@
 import random
+import ./tests/charts { least_room, roomy }
 import ./tests/plain
 import ./tests/samples { Waters, all_waters, every_segment, highest, lowest }
-
-const roomy = 1 << 20
 
 fn expect_plain_answer(chart: Chart, strings: [Segment], proposed: Segment) {
   expected = plain.crossings(strings, proposed)
@@ -60,7 +59,7 @@ test "a chart agrees with testing every string, whatever its budget" (seed: Int)
   for waters in all_waters {
     strings = waters.draw_many(rng.below(600), edit rng)
     full = build(strings, roomy)
-    least = build(strings, 0).bytes().size catch too_large { too_large.needed }
+    least = least_room(room => build(strings, room))
     tight = build(strings, rng.between(least, full.bytes().size))
     for _ in 0..10 {
       // These run from the harbor's own size to well outside it.

@@ -1,4 +1,5 @@
 import random
+import ../tests/charts { no_limit, roomy }
 import ../tests/samples { Waters, all_waters, highest, lowest }
 
 test "an index of one string, worked by hand" {
@@ -28,7 +29,7 @@ test "every string, key and list reads back" (seed: Int) {
   var rng = random.new(seed)
   for waters in all_waters {
     strings = waters.draw_many(rng.below(300), edit rng)
-    image = build(strings, 1 << 20)
+    image = build(strings, roomy)
     expect image.bytes.size == image.layout.size
     for number, string in strings { expect image.string(number) == string }
     for place, leaf in tree.grow(strings, Grid.around(strings), _ => true).leaves {
@@ -54,17 +55,17 @@ test "every budget is kept, and only one that's too small for a single square is
   expect build(strings, needed - 1) fails TooLarge { needed, allowed: needed - 1 }
   expect build(strings, needed).header.totals.square_count == 1
 
-  roomy = build(strings, 1 << 20).bytes
-  expect roomy.size > needed and build(strings, roomy.size).bytes == roomy
-  for budget in needed..roomy.size { expect build(strings, budget).bytes.size <= budget }
+  full = build(strings, roomy).bytes
+  expect full.size > needed and build(strings, full.size).bytes == full
+  for budget in needed..full.size { expect build(strings, budget).bytes.size <= budget }
 }
 
 test "the cap holds however large the budget is" {
   var rng = random.new(1)
   strings = Waters { low: 0, high: 1023, longest: 15 }.draw_many(100, edit rng)
-  roomy = build(strings, 1 << 40).bytes.size
-  expect build(strings, 1 << 40, cap: roomy - 1).bytes.size < roomy
-  expect build(strings, 1 << 40, cap: 100) fails TooLarge { allowed: 100, .. }
+  full = build(strings, no_limit).bytes.size
+  expect build(strings, no_limit, cap: full - 1).bytes.size < full
+  expect build(strings, no_limit, cap: 100) fails TooLarge { allowed: 100, .. }
 }
 
 test "the strings that are set apart are those with wider berths than the 33rd widest" (seed: Int) {
@@ -75,7 +76,7 @@ test "the strings that are set apart are those with wider berths than the 33rd w
   usual = berths.sorted().reversed().get(32) else 0
   numbers = List.filled_by(berths.size, i => u32(i)).filter(number => berths[number] > usual)
 
-  image = build(shared.map(gear => gear.string), 1 << 20, berths)
+  image = build(shared.map(gear => gear.string), roomy, berths)
   expect image.wide_berths == WideBerths { numbers, usual }
   expect load(image.bytes).wide_berths == image.wide_berths
 }

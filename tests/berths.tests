@@ -1,13 +1,8 @@
 import harborlines { Berth, Chart, Gear, Segment, TooLarge, build, build_with_berths, load }
 import random
+import ./charts { least_room, roomy }
 import ./plain
 import ./samples { Waters, all_waters, highest, lowest, trap }
-
-const roomy = 1 << 20
-
-fn least_room(shared: [Gear]) -> Size {
-  build_with_berths(shared, 0).bytes().size catch too_large { too_large.needed }
-}
 
 // Each neighbor's number, its gap and whether it crosses.
 fn report(chart: Chart, proposed: Segment, berth: Berth) -> List<(Int, Int, Bool)> {
@@ -65,7 +60,7 @@ test "a wide berth reaches far, in any room and after loading" {
     berth: if i == 0 { 1000 } else { 0 },
   })
 
-  least = least_room(shared)
+  least = least_room(room => build_with_berths(shared, room))
   expect build_with_berths(shared, least - 1) fails TooLarge { needed: least, allowed: least - 1 }
   built = build_with_berths(shared, each(roomy, least))
   for chart in [load(built.bytes()), built] {
@@ -104,7 +99,8 @@ test "a report agrees with testing every string, whatever the budget" (seed: Int
   for waters in all_waters {
     shared = waters.draw_gear(rng.below(400), edit rng)
     full = load(build_with_berths(shared, roomy).bytes())
-    tight = build_with_berths(shared, rng.between(least_room(shared), full.bytes().size))
+    least = least_room(room => build_with_berths(shared, room))
+    tight = build_with_berths(shared, rng.between(least, full.bytes().size))
     wider = Waters {
       low: max(waters.low - waters.longest, lowest),
       high: min(waters.high + waters.longest, highest),

@@ -2,10 +2,10 @@
 import harborlines { Gear, Segment, build, build_with_berths }
 import random
 import sim
+import ./charts { no_limit }
 import ./plain
 import ./samples { all_waters, draw_channel }
 
-const no_limit = 1 << 40
 const channel = Segment(0, 0, 1_000_000, 0)
 
 // Long strings down one channel, and then as many single traps, spaced evenly along it.

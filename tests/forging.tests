@@ -1,17 +1,17 @@
 // Each test spoils one thing in an index and gives it a new checksum, so that only one of load's
 // other checks can refuse it.
-import crc
 import ../index/berths { Berth }
 import ../index/geometry { Segment }
 import ../index/image
 import ../index/layout { Header, Layout }
+import ./charts { roomy, with_new_checksum }
 import ./samples { highest }
 
 // A copy of an index that's being changed.
 type Forgery { bytes: List<u8>, places: Layout }
 
 fn Forgery.new(strings: [Segment], berths: [Berth] = []) -> Forgery {
-  built = image.build(strings, 1 << 20, berths)
+  built = image.build(strings, roomy, berths)
   Forgery { bytes: built.bytes, places: built.header.layout() }
 }
 
@@ -32,9 +32,7 @@ fn Forgery.set_offset(edit self, place: Int, offset: Int) {
 }
 
 fn Forgery.is_accepted(self) -> Bool {
-  var bytes = copy @bytes
-  bytes.store_le32(4, crc.crc32(0, bytes[8..]))
-  _ = image.load(bytes) catch damage {
+  _ = image.load(with_new_checksum(@bytes)) catch damage {
     expect damage == :malformed
     return false
   }

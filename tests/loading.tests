@@ -1,7 +1,7 @@
 import codec
-import crc
 import harborlines { Chart, Gear, Segment, TooLarge, build, build_with_berths, load }
 import random
+import ./charts { least_room, roomy, with_new_checksum }
 import ./plain
 import ./samples { Waters, all_waters, highest, lowest }
 
@@ -23,11 +23,6 @@ fn sample_bytes() -> List<u8> {
 
 fn with_bit_flipped(take bytes: List<u8>, bit: Int) -> List<u8> {
   bytes[bit / 8] ^= u8(1) << (bit % 8)
-  bytes
-}
-
-fn with_new_checksum(take bytes: List<u8>) -> List<u8> {
-  bytes.store_le32(4, crc.crc32(0, bytes[8..]))
   bytes
 }
 
@@ -65,7 +60,7 @@ test "a loaded chart has the same strings and gives the same answers" (seed: Int
   var rng = random.new(seed)
   for source in all_waters {
     strings = source.draw_many(rng.below(300), edit rng)
-    chart = load(build(strings, 1 << 20).bytes())
+    chart = load(build(strings, roomy).bytes())
     expect chart.string_count() == strings.size
     for number, string in strings { expect chart.string(number) == string }
     for proposed in source.draw_many(5, edit rng) {
@@ -78,7 +73,7 @@ test "every berth comes back, in any room that will do, and no less will" (seed:
   var rng = random.new(seed)
   for source in all_waters {
     shared = source.draw_gear(rng.below(200), edit rng)
-    least = build_with_berths(shared, 0).bytes().size catch too_large { too_large.needed }
+    least = least_room(room => build_with_berths(shared, room))
     expect build_with_berths(shared, least - 1) fails TooLarge { needed: least, allowed: least - 1 }
     for room in [least, least + rng.below(200)] {
       chart = load(build_with_berths(shared, room).bytes())
@@ -93,7 +88,7 @@ test "every berth comes back, in any room that will do, and no less will" (seed:
 
 test "berths of 0 leave a chart's bytes as they were" (strings: List<Segment>) {
   shared = strings.map(string => Gear { string })
-  expect build_with_berths(shared, 1 << 20).bytes() == build(strings, 1 << 20).bytes()
+  expect build_with_berths(shared, roomy).bytes() == build(strings, roomy).bytes()
 }
 
 test "a chart that was saved before there were berths loads, and is still built the same" {
@@ -174,7 +169,7 @@ test "nor can several changed bytes" (changes: List<(u16, u8)>) {
 test "nor can a flipped bit in an index of any other shape" (seed: Int) {
   var rng = random.new(seed)
   for source in all_waters {
-    chart = build(source.draw_many(rng.below(120), edit rng), 1 << 20)
+    chart = build(source.draw_many(rng.below(120), edit rng), roomy)
     for _ in 0..4 {
       bit = rng.between(64, 8 * chart.bytes().size - 1)
       _ = try_queries(with_new_checksum(with_bit_flipped(chart.bytes(), bit)))

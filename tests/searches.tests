@@ -1,5 +1,6 @@
 // Puts one question to both searches.
 import harborlines { Chart, Gear, Move, Segment, Shift, Spacing, Step, build }
+import ./charts { roomy }
 import ./plain
 
 // What both searches suggest, on a chart with no berths.
@@ -10,7 +11,7 @@ pub fn suggestion(
   limit: u32,
   spacing: Spacing = 1,
 ) -> Shift? {
-  chart = build(strings, 1 << 20)
+  chart = build(strings, roomy)
   found = chart.find_clear_shift(proposed, step, limit, spacing)
   expect chart.find_shift_with_berth(proposed, 0, step, limit, spacing) == found
   found

@@ -1,5 +1,6 @@
 import harborlines { Gear, Move, Segment, Shift, build, build_with_berths }
 import random
+import ./charts { roomy }
 import ./plain
 import ./samples { Waters, all_waters, highest, lowest }
 import ./searches { advice, expect_plain_shifts, suggestion }
@@ -60,7 +61,7 @@ test "a suggestion is the nearest shift that crosses nothing, and there's one if
   for waters in all_waters {
     strings = waters.draw_many(rng.below(200), edit rng)
     shared = strings.map(string => Gear { string })
-    chart = build(strings, 1 << 20)
+    chart = build(strings, roomy)
     for proposed in waters.draw_many(4, edit rng) {
       step = rng.between(1, 9)
       max_distance = rng.below(10 * step)
@@ -73,7 +74,7 @@ test "no suggestion crosses a recorded string, however far it goes" (seed: Int) 
   var rng = random.new(seed)
   for waters in all_waters {
     strings = waters.draw_many(300, edit rng)
-    chart = build(strings, 1 << 20)
+    chart = build(strings, roomy)
     for proposed in strings[..5] {
       step = u32(rng.between(1, 4) * (waters.longest / 16 + 1))
       shift = chart.find_clear_shift(proposed, step, 0xffff_ffff) else continue
@@ -107,12 +108,12 @@ test "a wider berth, mine or theirs, takes a longer shift" {
   proposed = Segment(90, -10, 90, 50)
   southern = Gear { string: Segment(0, 0, 100, 0) }
   northern = Gear { string: Segment(0, 20, 100, 20) }
-  narrow = build_with_berths([southern, northern], 1 << 20)
+  narrow = build_with_berths([southern, northern], roomy)
   expect narrow.find_shift_with_berth(proposed, 0, 5, 50)?.distance == 15
   expect narrow.find_shift_with_berth(proposed, 5, 5, 50)
     == Shift { distance: 20, string: Segment(110, -10, 110, 50) }
 
-  wide = build_with_berths([southern, Gear { ..northern, berth: 10 }], 1 << 20)
+  wide = build_with_berths([southern, Gear { ..northern, berth: 10 }], roomy)
   expect wide.find_shift_with_berth(proposed, 5, 5, 50)
     == Shift { distance: 30, string: Segment(120, -10, 120, 50) }
   expect wide.find_shift_with_berth(proposed, 5, 5, 25) is none
@@ -121,7 +122,7 @@ test "a wider berth, mine or theirs, takes a longer shift" {
 
 test "it's the rounded string that has to keep its berth" {
   diagonal = Segment(0, 0, 100, 100)
-  chart = build([diagonal], 1 << 20)
+  chart = build([diagonal], roomy)
   expect chart.find_shift_with_berth(diagonal, 2, 1, 20)
     == Shift { distance: 3, string: Segment(2, -2, 102, 98) }
   expect chart.find_shift_with_berth(diagonal, 4, 1, 20)
@@ -130,7 +131,7 @@ test "it's the rounded string that has to keep its berth" {
 
 test "a shift's ends stay in the range of coordinates, but its berth needn't" {
   near_the_edge = Segment(highest - 10, lowest, highest - 10, highest)
-  chart = build([near_the_edge], 1 << 20)
+  chart = build([near_the_edge], roomy)
   expect chart.find_shift_with_berth(near_the_edge, 9, 1, 20)?.distance == 10
   expect chart.find_shift_with_berth(near_the_edge, 10, 1, 20)?.distance == -11
 }
@@ -141,7 +142,7 @@ test "a suggestion is the nearest shift that keeps its berth, and there's one if
   var rng = random.new(seed)
   for waters in all_waters {
     shared = waters.draw_gear(rng.below(100), edit rng)
-    chart = build_with_berths(shared, 1 << 20)
+    chart = build_with_berths(shared, roomy)
     for mine in waters.draw_gear(3, edit rng) {
       step = rng.between(1, 9)
       max_distance = rng.below(10 * step)
@@ -154,7 +155,7 @@ test "no suggestion is too close to a recorded string, however far it goes" (see
   var rng = random.new(seed)
   for waters in all_waters {
     shared = waters.draw_gear(200, edit rng)
-    chart = build_with_berths(shared, 1 << 20)
+    chart = build_with_berths(shared, roomy)
     widest = shared.map(gear => gear.berth).max() else 0
     for mine in shared[..3] {
       step = u32(rng.between(1, 4) * (max(waters.longest, widest / 8) / 16 + 1))

@@ -1,9 +1,9 @@
 import harborlines { Chart, Gear, Segment, Shift, build, build_with_berths }
 import random
+import ./charts { roomy }
 import ./samples { Waters, all_waters, highest, lowest, trap }
 import ./searches { expect_plain_shifts, suggestion }
 
-const roomy = 1 << 20
 const across_both = Segment(93, -13, 93, 47)
 
 fn two_strings() -> Chart {

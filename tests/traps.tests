@@ -1,6 +1,7 @@
 // Where a single trap goes, which is any of four ways.
 import harborlines { Gear, Move, Segment, Shift, build, build_with_berths }
 import random
+import ./charts { roomy }
 import ./samples { Waters, highest, lowest, trap }
 import ./searches { advice, expect_plain_shifts }
 
@@ -15,7 +16,7 @@ test "a trap on a string that runs east and west goes north, or else south" {
 }
 
 test "a trap with a berth goes farther north" {
-  shift = build([tideway], 1 << 20).find_shift_with_berth(trap(0, 0), 7, 5, 500)
+  shift = build([tideway], roomy).find_shift_with_berth(trap(0, 0), 7, 5, 500)
   expect shift?.distance == 10 and shift?.string == trap(0, 10)
 }
 
@@ -48,7 +49,7 @@ test "a trap's longest step takes it from one end of the range to the other" {
 }
 
 test "a trap goes to a farther mark if it has to keep two berths" {
-  chart = build_with_berths([Gear { string: tideway, berth: 12 }], 1 << 20)
+  chart = build_with_berths([Gear { string: tideway, berth: 12 }], roomy)
   mine = trap(3, -2)
   kept = chart.find_shift_with_berth(mine, 3, 5, 50, spacing: 10)
   expect kept == Shift { distance: -15, string: trap(0, -20) }
@@ -75,7 +76,7 @@ test "a trap goes to the first of its places that's free, and there's one if any
       Gear { string, berth: rng.below(2) }
     })
 
-    chart = build_with_berths(shared, 1 << 20)
+    chart = build_with_berths(shared, roomy)
     for mine in Waters { ..waters, longest: 0 }.draw_many(8, edit rng) {
       step = rng.between(1, 4)
       limit = rng.below(20)
