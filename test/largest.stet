@@ -1,21 +1,11 @@
 // Builds the largest index that the format allows, where the header's counts of bits come closest
 // to overflowing, and sees that one more string is refused. It needs about 2 GB of memory.
 import harborlines { Segment }
-
-const cap = 512 * 1024 * 1024
-const no_limit = 1 << 40
-const lowest: i32 = -0x8000_0000
-const highest: i32 = 0x7fff_ffff
+import ./common { cap, highest, insist, no_limit, string_across }
 
 // Each string takes 130 bits, and 1 in the list. The header, the two offsets, the list's width and
 // the padding take 391 between them.
 const most_strings = (8 * cap - 391) / 131
-
-fn string_across(number: Int) -> Segment { Segment(lowest, i32(number), highest, i32(number)) }
-
-fn insist(is_true: Bool, rule: Str) {
-  if not is_true { panic("expected that {rule}") }
-}
 
 fn is_refused_at_cap(strings: [Segment]) -> Bool {
   _ = harborlines.build(strings, no_limit) catch too_large { return too_large.allowed == cap }

@@ -1,16 +1,10 @@
 // Does what largest.stet does, with the widest berths. It needs about 2 GB of memory.
 import harborlines { Gear, Neighbor, Segment }
-
-const cap = 512 * 1024 * 1024
-const no_limit = 1 << 40
-const lowest: i32 = -0x8000_0000
-const highest: i32 = 0x7fff_ffff
+import ./common { cap, insist, no_limit, string_across }
 
 // Each string takes 150 bits, and 1 in the list. The header, the two offsets, the list's width and
 // the padding take 399 between them.
 const most_strings = (8 * cap - 399) / 151
-
-fn string_across(y: Int) -> Segment { Segment(lowest, i32(y), highest, i32(y)) }
 
 // The berths run up to the widest, and the last string has that.
 fn gear_across(number: Int) -> Gear {
@@ -18,10 +12,6 @@ fn gear_across(number: Int) -> Gear {
     string: string_across(number),
     berth: 1_000_000 - (most_strings - 1 - number).abs() % 1000,
   }
-}
-
-fn insist(is_true: Bool, rule: Str) {
-  if not is_true { panic("expected that {rule}") }
 }
 
 fn is_refused_at_cap(shared: [Gear]) -> Bool {
