@@ -13,6 +13,7 @@ must not panic
 import ./index/berths { are_too_close }
 import ./index/geometry { share_a_point }
 import ./index/image { Image, is_damaged_copy }
+import ./index/marks
 import ./index/neighbors { has_no_repeats, is_reported_before }
 import ./index/search
 import ./index/shifts { is_tried_before, placed }
@@ -26,7 +27,7 @@ pub type Shift = shifts.Shift
 pub type Move = shifts.Move
 pub type Side = shifts.Side
 pub type Step = shifts.Step
-pub type Spacing = shifts.Spacing
+pub type Spacing = marks.Spacing
 pub type TooLarge = image.TooLarge
 pub type Damaged = image.Damaged
 

@@ -61,6 +61,27 @@ internal fn Segment.east(self) -> i32 { max(@start.x, @end.x) }
 internal fn Segment.south(self) -> i32 { min(@start.y, @end.y) }
 internal fn Segment.north(self) -> i32 { max(@start.y, @end.y) }
 
+// How far a segment may be moved along one axis.
+internal type Offset = Int where -(1 << 34) <= it <= 1 << 34
+
+// Both ends move alike, so rounding can't turn the string or change its length. Returns none if an
+// end would be out of range.
+internal fn moved(string: Segment, dx: Offset, dy: Offset) -> Segment? {
+  claim if result is some(shift) {
+    shift.start.x == string.start.x + dx and shift.start.y == string.start.y + dy
+  } else {
+    min(string.west() + dx, string.south() + dy) < -(1 << 31)
+      or max(string.east() + dx, string.north() + dy) >= 1 << 31
+  }
+
+  Segment(
+    try i32.of(string.start.x + dx),
+    try i32.of(string.start.y + dy),
+    try i32.of(string.end.x + dx),
+    try i32.of(string.end.y + dy),
+  )
+}
+
 // Each comparison is hard to predict, so they're joined by & and take one branch between them.
 fn boxes_meet(a: Segment, b: Segment) -> Bool {
   (a.west() <= b.east())
