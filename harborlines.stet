@@ -227,7 +227,7 @@ pub fn Chart.find_clear_shift(
     }
   }
 
-  shifts.find_clear(@image, proposed, :cross_nothing, step, max_distance, spacing)
+  shifts.find_free(@image, proposed, :cross_nothing, step, max_distance, spacing)
 }
 
 // The strings that the proposed one would be too close to, if it had this berth. Those that it
@@ -307,7 +307,7 @@ pub fn Chart.find_shift_with_berth(
     }
   }
 
-  shifts.find_clear(@image, proposed, :keep_berth(berth), step, max_distance, spacing)
+  shifts.find_free(@image, proposed, :keep_berth(berth), step, max_distance, spacing)
 }
 
 pub spec fn is_mark(point: Point, spacing: Spacing) -> Bool {

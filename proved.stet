@@ -8,7 +8,7 @@ import ./harborlines {
 import ./index/berths { are_too_close }
 import ./index/geometry { Fractions, share_a_point }
 import ./index/neighbors { has_no_repeats }
-import ./index/shifts { Aim, Way, is_tried_before, placed, shifted, starboard_of_line }
+import ./index/shifts { Aim, Way, is_tried_before, placed, shifted, how_far_to_starboard }
 
 // I'm told of every string that mine would cross, and of no other.
 pub proof fn crossings_are_exact(shared: [Segment], max_bytes: Size, mine: Segment) {
@@ -205,8 +205,8 @@ pub proof fn a_move_says_how_the_suggestion_lies(
 spec fn move_is_true(shift: Shift, mine: Segment) -> Bool {
   told = shift.move_from(mine)
   Segment { start, end } = shift.string
-  at_start = starboard_of_line(mine, start)
-  at_end = starboard_of_line(mine, end)
+  at_start = how_far_to_starboard(mine, start)
+  at_end = how_far_to_starboard(mine, end)
   (start.x, start.y) == (mine.start.x + told.east, mine.start.y + told.north)
     and (end.x, end.y) == (mine.end.x + told.east, mine.end.y + told.north)
     and match told.side {

@@ -25,8 +25,8 @@ pub spec fn shifted(string: Segment, aim: Aim) -> Segment? {
 
   if aim.way is :lengthways { return none }
   if aim.distance == 0 { return string }
-  dx = part_of(size, starboard_of(string).x)
-  dy = part_of(size, starboard_of(string).y)
+  dx = part_of(size, starboard_direction(string).x)
+  dy = part_of(size, starboard_direction(string).y)
   if aim.distance > 0 { moved(string, dx, dy) } else { moved(string, -dx, -dy) }
 }
 

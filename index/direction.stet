@@ -16,7 +16,7 @@ spec fn is_to_starboard(x: F64, y: F64, east: F64, north: F64) -> Bool {
     and x * north - y * east > 0.0
 }
 
-pub fn starboard_of(string: Segment) -> Direction {
+pub fn starboard_direction(string: Segment) -> Direction {
   proved require string.start != string.end
   claim never panics
   claim is_to_starboard(result.x, result.y, F64(string.dx()), F64(string.dy()))

@@ -11,7 +11,7 @@ pub data Move { east: Int, north: Int, side: Side }
 // How the suggestion really lies from the string that was proposed, with the move to its mark
 // included. The side is exact, however slight. A single trap is taken to head north.
 pub fn Shift.move_from(self, proposed: Segment) -> Move {
-  spec to_starboard = starboard_of_line(proposed, @string.start)
+  spec to_starboard = how_far_to_starboard(proposed, @string.start)
 
   claim never panics
   claim never allocates
@@ -38,7 +38,7 @@ pub fn Shift.move_from(self, proposed: Segment) -> Move {
 }
 
 // How far the point lies to starboard of the string's line, times the length of its heading.
-pub spec fn starboard_of_line(string: Segment, point: Point) -> Int {
+pub spec fn how_far_to_starboard(string: Segment, point: Point) -> Int {
   east = string.end.x - string.start.x
   north = if string.start == string.end { 1 } else { string.end.y - string.start.y }
 

@@ -1,9 +1,12 @@
-// Moves a proposed string sideways, or a single trap any of four ways, until it's clear.
+// Searches for a free place: sideways for a string, and any of four ways for a single trap.
+//
+// A place is a shifted string on its mark. It's free if it's in range, and no recorded string
+// blocks it under the search's rule, which is either to cross nothing or to keep a berth.
 
 part moves, aims, shifts_proof
 
 import ./berths { Gear }
-import ./direction { part_of, starboard_of }
+import ./direction { part_of, starboard_direction }
 import ./geometry { Point, Segment, moved, side_of }
 import ./image { Image }
 import ./marks { Spacing, to_mark }
@@ -17,7 +20,7 @@ pub type Step = u32 where it >= 1
 pub data Shift { distance: Int, string: Segment }
 
 // This and a string's search are inlined, so that each rule gets code of its own.
-pub inline fn find_clear(
+pub inline fn find_free(
   image: Image,
   proposed: Segment,
   rule: Rule,
@@ -86,12 +89,12 @@ inline fn find_beside(
   }
 
   var starboard_blocker: Gear? = none
-  if clear_place(image, proposed, rule, spacing, edit starboard_blocker) is some(string) {
+  if free_place(image, proposed, rule, spacing, edit starboard_blocker) is some(string) {
     return Shift { distance: 0, string }
   }
 
   var port_blocker = copy starboard_blocker
-  direction = starboard_of(proposed)
+  direction = starboard_direction(proposed)
   for count in 1..=Int(max_distance / step) {
     // A blocker is always a recorded string, so a shift that it rules out really is blocked.
     invariant is_none_or_recorded(image, starboard_blocker),
@@ -104,12 +107,12 @@ inline fn find_beside(
     dx = part_of(u32(distance), direction.x)
     dy = part_of(u32(distance), direction.y)
     to_starboard = moved(proposed, dx, dy)
-    if clear_place(image, to_starboard, rule, spacing, edit starboard_blocker) is some(string) {
+    if free_place(image, to_starboard, rule, spacing, edit starboard_blocker) is some(string) {
       return Shift { distance, string }
     }
 
     to_port = moved(proposed, -dx, -dy)
-    if clear_place(image, to_port, rule, spacing, edit port_blocker) is some(string) {
+    if free_place(image, to_port, rule, spacing, edit port_blocker) is some(string) {
       return Shift { distance: -distance, string }
     }
 
@@ -200,7 +203,7 @@ fn first_of_four(
     signed = (east + north) * distance
     spec tried = Aim { way: if north == 0 { :sideways } else { :lengthways }, distance: signed }
     prove shift == shifted(trap, tried), distance == 0 or turn_of(tried) == which
-    if clear_place(image, shift, rule, spacing, edit blockers[which]) is some(string) {
+    if free_place(image, shift, rule, spacing, edit blockers[which]) is some(string) {
       return Shift { distance: signed, string }
     }
   }
@@ -212,9 +215,9 @@ spec fn is_none_or_recorded(image: Image, blocker: Gear?) -> Bool {
   if blocker is some(gear) { search.is_recorded(image, gear) }
 }
 
-// The shifted string on its mark, if it's in range and clear there. It goes to the mark before it's
-// tested, since that move could lay it across another.
-inline fn clear_place(
+// The shifted string on its mark, if it's free there. It goes to the mark before it's tested,
+// since that move could lay it across another.
+inline fn free_place(
   image: Image,
   shift: Segment?,
   rule: Rule,
@@ -224,11 +227,11 @@ inline fn clear_place(
   proved require image.is_well_formed(), is_none_or_recorded(image, blocker)
 
   string = try to_mark(try shift, spacing)
-  if is_clear(image, string, rule, edit blocker) { string } else { none }
+  if follows_rule(image, string, rule, edit blocker) { string } else { none }
 }
 
 // What blocked the last shift on a side usually blocks the next, so it's tried before any search.
-inline fn is_clear(image: Image, string: Segment, rule: Rule, edit blocker: Gear?) -> Bool {
+inline fn follows_rule(image: Image, string: Segment, rule: Rule, edit blocker: Gear?) -> Bool {
   proved require image.is_well_formed(), is_none_or_recorded(image, blocker)
   claim is_none_or_recorded(image, blocker)
   claim if search.is_unblocked(image, string, rule) { result }

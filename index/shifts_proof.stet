@@ -9,6 +9,6 @@ proof fn stays_out_of_range(string: Segment, nearer: u32, farther: u32) {
     shifted(string, sideways(-Int(farther))) is none
   }
 
-  direction.parts_grow(nearer, farther, starboard_of(string).x)
-  direction.parts_grow(nearer, farther, starboard_of(string).y)
+  direction.parts_grow(nearer, farther, starboard_direction(string).x)
+  direction.parts_grow(nearer, farther, starboard_direction(string).y)
 }
