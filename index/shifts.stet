@@ -133,6 +133,16 @@ inline fn find_beside(
   none
 }
 
+// The ways that a single trap goes, in the order that they're tried. Its distance has the sign.
+table Bearing | dx: Unit | dy: Unit | sign: Unit {
+  east        | 1        | 0        | 1
+  west        | -1       | 0        | -1
+  north       | 0        | 1        | 1
+  south       | 0        | -1       | -1
+}
+
+type Unit = Int where -1 <= it <= 1
+
 // The search for a single trap. At a count of 0, all four places are the trap's own.
 fn find_around(
   image: Image,
@@ -159,52 +169,32 @@ fn find_around(
     }
   }
 
+  // Each bearing has its own last blocker.
   var blockers: [Gear?; 4] = [none; 4]
   for count in 0..=Int(max_distance / step) {
-    found = first_of_four(image, trap, rule, count * step, spacing, edit blockers)
-    if found is not none { return found }
-  }
-
-  none
-}
-
-// The first free place that's this far east, west, north or south. Each has its own last blocker.
-fn first_of_four(
-  image: Image,
-  trap: Segment,
-  rule: Rule,
-  distance: Int,
-  spacing: Spacing,
-  edit blockers: [Gear?; 4],
-) -> Shift? {
-  proved require image.is_well_formed(), trap.start == trap.end, 0 <= distance < 1 << 32
-  proved require every blocker in blockers { is_none_or_recorded(image, blocker) }
-  claim every blocker in blockers { is_none_or_recorded(image, blocker) }
-  claim if result is some(shift) {
-    shift.distance.abs() == distance
-      and placed(trap, shift.aim(trap, spacing), spacing) == shift.string
-      and (not image.is_complete() or search.is_unblocked(image, shift.string, rule))
-  }
-
-  claim every aim: Aim {
-    if aim.distance.abs() == distance and is_free(image, trap, rule, aim, spacing) {
-      result is some(shift) and not is_tried_before(aim, shift.aim(trap, spacing))
-    }
-  }
-
-  for which, (east, north) in [(1, 0), (-1, 0), (0, 1), (0, -1)] {
-    invariant every aim: Aim {
-      if aim.distance.abs() == distance and turn_of(aim) < which {
-        not is_free(image, trap, rule, aim, spacing)
+    invariant every blocker in blockers { is_none_or_recorded(image, blocker) }
+    invariant every steps in 1 - count..count {
+      every way: Way {
+        not is_free(image, trap, rule, Aim { way, distance: steps * step }, spacing)
       }
     }
 
-    shift = moved(trap, east * distance, north * distance)
-    signed = (east + north) * distance
-    spec tried = Aim { way: if north == 0 { :sideways } else { :lengthways }, distance: signed }
-    prove shift == shifted(trap, tried), distance == 0 or turn_of(tried) == which
-    if free_place(image, shift, rule, spacing, edit blockers[which]) is some(string) {
-      return Shift { distance: signed, string }
+    distance = count * step
+    for turn, bearing in Bearing.all {
+      invariant every blocker in blockers { is_none_or_recorded(image, blocker) }
+      invariant every aim: Aim {
+        if aim.distance.abs() == distance and turn_of(aim) < turn {
+          not is_free(image, trap, rule, aim, spacing)
+        }
+      }
+
+      shift = moved(trap, bearing.dx * distance, bearing.dy * distance)
+      spec way: Way = if bearing.dy == 0 { :sideways } else { :lengthways }
+      spec tried = Aim { way, distance: bearing.sign * distance }
+      prove shift == shifted(trap, tried), distance == 0 or turn_of(tried) == turn
+      if free_place(image, shift, rule, spacing, edit blockers[turn]) is some(string) {
+        return Shift { distance: bearing.sign * distance, string }
+      }
     }
   }
 
