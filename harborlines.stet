@@ -16,7 +16,7 @@ import ./index/image { Image, is_damaged_copy }
 import ./index/marks
 import ./index/neighbors { has_no_repeats, is_reported_before }
 import ./index/search
-import ./index/shifts { is_tried_before, placed }
+import ./index/shifts { placed, skips_no_place }
 
 pub type Point = geometry.Point
 pub type Segment = geometry.Segment
@@ -218,14 +218,14 @@ pub fn Chart.find_clear_shift(
       and placed(proposed, shift.aim(proposed, spacing), spacing) == shift.string
   }
 
-  claim every steps in -Int(max_distance / step)..=Int(max_distance / step) {
-    every way: Way {
-      aim = Aim { way, distance: steps * step }
-      if placed(proposed, aim, spacing) is some(string) and @crosses_nothing(string) {
-        result is some(shift) and not is_tried_before(aim, shift.aim(proposed, spacing))
-      }
-    }
-  }
+  claim skips_no_place(
+    result,
+    proposed,
+    step,
+    max_distance,
+    spacing,
+    string => @crosses_nothing(string),
+  )
 
   shifts.find_free(@image, proposed, :cross_nothing, step, max_distance, spacing)
 }
@@ -297,15 +297,14 @@ pub fn Chart.find_shift_with_berth(
       and placed(proposed, shift.aim(proposed, spacing), spacing) == shift.string
   }
 
-  claim every steps in -Int(max_distance / step)..=Int(max_distance / step) {
-    every way: Way {
-      aim = Aim { way, distance: steps * step }
-      if placed(proposed, aim, spacing) is some(string)
-          and @is_too_close_to_nothing(string, berth) {
-        result is some(shift) and not is_tried_before(aim, shift.aim(proposed, spacing))
-      }
-    }
-  }
+  claim skips_no_place(
+    result,
+    proposed,
+    step,
+    max_distance,
+    spacing,
+    string => @is_too_close_to_nothing(string, berth),
+  )
 
   shifts.find_free(@image, proposed, :keep_berth(berth), step, max_distance, spacing)
 }

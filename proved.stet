@@ -8,7 +8,7 @@ import ./harborlines {
 import ./index/berths { are_too_close }
 import ./index/geometry { Fractions, share_a_point }
 import ./index/neighbors { has_no_repeats }
-import ./index/shifts { Aim, Way, is_tried_before, placed, shifted, how_far_to_starboard }
+import ./index/shifts { Aim, Way, how_far_to_starboard, placed, shifted, skips_no_place }
 
 // I'm told of every string that mine would cross, and of no other.
 pub proof fn crossings_are_exact(shared: [Segment], max_bytes: Size, mine: Segment) {
@@ -217,6 +217,11 @@ spec fn move_is_true(shift: Shift, mine: Segment) -> Bool {
     }
 }
 
+// At a spacing of 1, nothing is moved to a mark.
+pub proof fn a_spacing_of_one_moves_nothing(mine: Segment, aim: Aim) {
+  claim placed(mine, aim, 1) == shifted(mine, aim)
+}
+
 // With no spacing, nothing is moved to a mark, and I get the first shift that's clear.
 pub proof fn no_spacing_gives_the_first_clear_shift(
   chart: Chart,
@@ -227,14 +232,7 @@ pub proof fn no_spacing_gives_the_first_clear_shift(
   spec answer = chart.find_clear_shift(mine, step, max_distance)
 
   claim if answer is some(shift) { shifted(mine, shift.aim(mine, 1)) == shift.string }
-  claim every steps in -Int(max_distance / step)..=Int(max_distance / step) {
-    every way: Way {
-      aim = Aim { way, distance: steps * step }
-      if shifted(mine, aim) is some(string) and chart.crosses_nothing(string) {
-        answer is some(shift) and not is_tried_before(aim, shift.aim(mine, 1))
-      }
-    }
-  }
+  claim skips_no_place(answer, mine, step, max_distance, 1, string => chart.crosses_nothing(string))
 }
 
 // The same goes for the search with a berth.
@@ -250,13 +248,12 @@ pub proof fn no_spacing_gives_the_first_shift_with_berth(
     shifted(mine.string, shift.aim(mine.string, 1)) == shift.string
   }
 
-  claim every steps in -Int(max_distance / step)..=Int(max_distance / step) {
-    every way: Way {
-      aim = Aim { way, distance: steps * step }
-      if shifted(mine.string, aim) is some(string)
-          and chart.is_too_close_to_nothing(string, mine.berth) {
-        answer is some(shift) and not is_tried_before(aim, shift.aim(mine.string, 1))
-      }
-    }
-  }
+  claim skips_no_place(
+    answer,
+    mine.string,
+    step,
+    max_distance,
+    1,
+    string => chart.is_too_close_to_nothing(string, mine.berth),
+  )
 }

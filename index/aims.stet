@@ -55,6 +55,53 @@ spec fn turn_of(aim: Aim) -> Int {
   }
 }
 
+// Whether no place that will do is tried before the answer. So the answer can be none only if there
+// is no such place.
+pub spec fn skips_no_place(
+  answer: Shift?,
+  proposed: Segment,
+  step: Step,
+  max_distance: u32,
+  spacing: Spacing,
+  will_do: fn(Segment) -> Bool,
+) -> Bool {
+  most = Int(max_distance / step)
+  every steps in -most..=most {
+    every way: Way {
+      aim = Aim { way, distance: steps * step }
+      if placed(proposed, aim, spacing) is some(string) and will_do(string) {
+        answer is some(shift) and not is_tried_before(aim, shift.aim(proposed, spacing))
+      }
+    }
+  }
+}
+
+// All that a search promises. Only a forged index can make it take a blocked place for a free one.
+spec fn is_first_free(
+  answer: Shift?,
+  image: Image,
+  proposed: Segment,
+  rule: Rule,
+  step: Step,
+  max_distance: u32,
+  spacing: Spacing,
+) -> Bool {
+  skips_no_place(
+    answer,
+    proposed,
+    step,
+    max_distance,
+    spacing,
+    string => search.is_unblocked(image, string, rule),
+  )
+    and if answer is some(shift) {
+      shift.distance % step == 0
+        and shift.distance.abs() <= max_distance
+        and placed(proposed, shift.aim(proposed, spacing), spacing) == shift.string
+        and (not image.is_complete() or search.is_unblocked(image, shift.string, rule))
+    }
+}
+
 spec fn is_free(image: Image, proposed: Segment, rule: Rule, aim: Aim, spacing: Spacing) -> Bool {
   opaque
 

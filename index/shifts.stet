@@ -28,40 +28,15 @@ pub inline fn find_free(
   max_distance: u32,
   spacing: Spacing,
 ) -> Shift? {
-  spec most = Int(max_distance / step)
-
   proved require image.is_well_formed()
-  claim if result is some(shift) {
-    placed(proposed, shift.aim(proposed, spacing), spacing) == shift.string
-  }
-
-  claim if result is some(shift) { is_allowed(shift, image, rule, step, max_distance) }
-  claim every steps in -most..=most {
-    every way: Way {
-      aim = Aim { way, distance: steps * step }
-      if is_free(image, proposed, rule, aim, spacing) {
-        result is some(shift) and not is_tried_before(aim, shift.aim(proposed, spacing))
-      }
-    }
-  }
+  claim is_first_free(result, image, proposed, rule, step, max_distance, spacing)
 
   // One loop for both would slow a string's search by up to a sixth.
   if proposed.is_trap() {
     return find_around(image, proposed, rule, step, max_distance, spacing)
   }
 
-  prove every aim: Aim {
-    aim.way is :sideways or not is_free(image, proposed, rule, aim, spacing)
-  }
-
   find_beside(image, proposed, rule, step, max_distance, spacing)
-}
-
-// Whether the shift is a whole number of steps, is within the limit and is unblocked.
-spec fn is_allowed(shift: Shift, image: Image, rule: Rule, step: Step, max_distance: u32) -> Bool {
-  shift.distance % step == 0
-    and shift.distance.abs() <= max_distance
-    and (not image.is_complete() or search.is_unblocked(image, shift.string, rule))
 }
 
 // The search for a string that has a length.
@@ -76,16 +51,10 @@ inline fn find_beside(
   spec most = Int(max_distance / step)
 
   proved require image.is_well_formed(), proposed.start != proposed.end
-  claim if result is some(shift) {
-    placed(proposed, sideways(shift.distance), spacing) == shift.string
-  }
+  claim is_first_free(result, image, proposed, rule, step, max_distance, spacing)
 
-  claim if result is some(shift) { is_allowed(shift, image, rule, step, max_distance) }
-  claim every steps in -most..=most {
-    if is_free(image, proposed, rule, sideways(steps * step), spacing) {
-      result is some(shift)
-        and not is_tried_before(sideways(steps * step), sideways(shift.distance))
-    }
+  prove every aim: Aim {
+    aim.way is :sideways or not is_free(image, proposed, rule, aim, spacing)
   }
 
   var starboard_blocker: Gear? = none
@@ -107,11 +76,13 @@ inline fn find_beside(
     dx = part_of(u32(distance), direction.x)
     dy = part_of(u32(distance), direction.y)
     to_starboard = moved(proposed, dx, dy)
+    prove to_starboard == shifted(proposed, sideways(distance))
     if free_place(image, to_starboard, rule, spacing, edit starboard_blocker) is some(string) {
       return Shift { distance, string }
     }
 
     to_port = moved(proposed, -dx, -dy)
+    prove to_port == shifted(proposed, sideways(-distance))
     if free_place(image, to_port, rule, spacing, edit port_blocker) is some(string) {
       return Shift { distance: -distance, string }
     }
@@ -128,6 +99,10 @@ inline fn find_beside(
 
       break
     }
+  }
+
+  prove every steps in -most..=most {
+    not is_free(image, proposed, rule, sideways(steps * step), spacing)
   }
 
   none
@@ -152,22 +127,8 @@ fn find_around(
   max_distance: u32,
   spacing: Spacing,
 ) -> Shift? {
-  spec most = Int(max_distance / step)
-
   proved require image.is_well_formed(), trap.start == trap.end
-  claim if result is some(shift) {
-    placed(trap, shift.aim(trap, spacing), spacing) == shift.string
-  }
-
-  claim if result is some(shift) { is_allowed(shift, image, rule, step, max_distance) }
-  claim every steps in -most..=most {
-    every way: Way {
-      aim = Aim { way, distance: steps * step }
-      if is_free(image, trap, rule, aim, spacing) {
-        result is some(shift) and not is_tried_before(aim, shift.aim(trap, spacing))
-      }
-    }
-  }
+  claim is_first_free(result, image, trap, rule, step, max_distance, spacing)
 
   // Each bearing has its own last blocker.
   var blockers: [Gear?; 4] = [none; 4]
