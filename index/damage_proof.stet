@@ -19,8 +19,8 @@ proof fn damage_shows(copied: Image, original: Image) {
   if copied.bytes.is_prefix_of(original.bytes) or original.bytes.is_prefix_of(copied.bytes) {
     same_fields_make_same_header(copied, original)
     prove copied.header == original.header by {
-      bits.byte_is_field(copied.bytes, 34)
-      bits.byte_is_field(original.bytes, 34)
+      bits.byte_is_field(copied.bytes, layout.berth_width_at)
+      bits.byte_is_field(original.bytes, layout.berth_width_at)
     }
   } else if copied.bytes.size == original.bytes.size {
     prove every at, byte in copied.bytes {
@@ -41,17 +41,18 @@ proof fn damage_shows(copied: Image, original: Image) {
 }
 
 proof fn same_fields_make_same_header(a: Image, b: Image) {
-  require a.bytes[8..layout.plain_header_size] == b.bytes[8..layout.plain_header_size]
+  require a.bytes[layout.west_at..layout.plain_header_size]
+    == b.bytes[layout.west_at..layout.plain_header_size]
   claim Header { ..a.header, berth_width: 0 } == Header { ..b.header, berth_width: 0 }
 
-  prove every at in 8..=28 {
+  prove every at in layout.west_at..=layout.list_bits_at {
     bits.field(a.bytes, 8 * at, 32) == bits.field(b.bytes, 8 * at, 32)
   } by {
     bits.word_is_field(a.bytes, at)
     bits.word_is_field(b.bytes, at)
   }
 
-  prove every at in 32..layout.plain_header_size {
+  prove every at in layout.level_at..layout.plain_header_size {
     bits.field(a.bytes, 8 * at, 8) == bits.field(b.bytes, 8 * at, 8)
   }
 }

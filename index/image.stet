@@ -42,7 +42,7 @@ inline fn Image.string_fields(self, number: Int) -> (Int, Int, Int, Int) {
 
   position_width = @layout.position_width
   delta_width = @layout.delta_width
-  position_at = @layout.strings_start + number * @layout.string_width
+  position_at = @layout.record_start(number)
   delta_at = position_at + 2 * position_width
   x = @header.grid.west + bits.read(@bytes, position_at, position_width)
   y = @header.grid.south + bits.read(@bytes, position_at + position_width, position_width)
@@ -75,9 +75,7 @@ inline fn read_berth(bytes: [u8], header: Header, places: Layout, number: Int) -
   claim never panics
   claim result == berth_field(bytes, header, places, number)
 
-  position_at = places.strings_start + number * places.string_width
-  berth_at = position_at + 2 * (places.position_width + places.delta_width)
-  bits.read(bytes, berth_at, header.berth_width)
+  bits.read(bytes, places.berth_start(number), header.berth_width)
 }
 
 // The key of the square at this place in the sorted list.

@@ -20,9 +20,23 @@ import ./tree { StringCount, Totals }
 
 pub const plain_signature: u32 = 0x314c_4248
 pub const berths_signature: u32 = 0x324c_4248
+
+// The byte at which each of the header's fields starts.
+pub const signature_at = 0
 pub const checksum_at = 4
-pub const checked_from = 8
-pub const plain_header_size = 34
+pub const west_at = 8
+const south_at = 12
+const longest_at = 16
+const string_count_at = 20
+const square_count_at = 24
+pub const list_bits_at = 28
+pub const level_at = 32
+const depth_at = 33
+pub const berth_width_at = 34
+
+// The checksum covers all that comes after it, and a header with no berths ends before their width.
+pub const checked_from = west_at
+pub const plain_header_size = berth_width_at
 
 // In an index of up to this many bytes, any count of bits fits in the header's 32.
 pub const max_size = 1 << 29
@@ -52,6 +66,8 @@ pub spec fn Header.is_possible(self) -> Bool {
     and @totals.fit_a_header()
 }
 
+// Whether the bytes hold this header. The positions are written out again, so that a slip in one of
+// the constants above can't change this too.
 pub spec fn Header.is_in(self, bytes: [u8]) -> Bool {
   opaque
 
@@ -88,39 +104,51 @@ pub fn Header.write(self, edit writer: bits.Writer) {
 
 // Returns none if a number is one that no index has.
 pub fn Header.read(bytes: [u8]) -> Header? {
-  require bytes.size >= plain_header_size, bytes.size >= header_size(bytes.load_le32(0))
+  require bytes.size >= plain_header_size, bytes.size >= header_size(bytes.load_le32(signature_at))
   claim every header: Header {
     (result == header)
-      == (header.is_possible() and header.is_in(bytes) and header.signature() == bytes.load_le32(0))
+      == (header.is_possible()
+        and header.is_in(bytes)
+        and header.signature() == bytes.load_le32(signature_at))
   }
 
-  prove every at in 8..=28 { bits.field(bytes, 8 * at, 32) == bytes.load_le32(at) } by {
+  prove every at in west_at..=list_bits_at {
+    bits.field(bytes, 8 * at, 32) == bytes.load_le32(at)
+  } by {
     bits.word_is_field(bytes, at)
   }
 
-  prove every at in 32..header_size(bytes.load_le32(0)) {
+  prove every at in level_at..header_size(bytes.load_le32(signature_at)) {
     bits.field(bytes, 8 * at, 8) == bytes[at]
   }
 
   harbor = Grid {
-    west: i32.wrap(bytes.load_le32(8)),
-    south: i32.wrap(bytes.load_le32(12)),
-    level: try Level.of(bytes[32]),
+    west: i32.wrap(bytes.load_le32(west_at)),
+    south: i32.wrap(bytes.load_le32(south_at)),
+    level: try Level.of(bytes[level_at]),
   }
 
-  string_count = bytes.load_le32(20)
-  square_count = bytes.load_le32(24)
-  list_bits = bytes.load_le32(28)
-  depth = bytes[33]
+  string_count = bytes.load_le32(string_count_at)
+  square_count = bytes.load_le32(square_count_at)
+  list_bits = bytes.load_le32(list_bits_at)
+  depth = bytes[depth_at]
   if depth > harbor.deepest() or not (1 <= square_count <= 1 << (2 * Int(depth))) { return none }
 
   // Each string is in a list. Without this, a few bytes could stand for billions of strings.
   if string_count > list_bits { return none }
 
   totals = Totals { square_count, depth, list_bits }
-  signature = bytes.load_le32(0)
-  berth_width = try BerthWidth.of(if signature == berths_signature { bytes[34] } else { 0 })
-  header = Header { grid: harbor, longest: bytes.load_le32(16), string_count, totals, berth_width }
+  signature = bytes.load_le32(signature_at)
+  berth_width =
+    try BerthWidth.of(if signature == berths_signature { bytes[berth_width_at] } else { 0 })
+  header = Header {
+    grid: harbor,
+    longest: bytes.load_le32(longest_at),
+    string_count,
+    totals,
+    berth_width,
+  }
+
   if header.signature() == signature { header } else { none }
 }
 
@@ -158,11 +186,25 @@ pub spec fn Layout.has_room_for_strings(self, header: Header) -> Bool {
     and @strings_start + header.string_count * @string_width <= 8 * (@size - bits.padding)
 }
 
+// The bit at which a string's record starts.
+pub inline fn Layout.record_start(self, number: Int) -> Int {
+  proved require 0 <= number, number * @string_width <= 8 * @size
+
+  @strings_start + number * @string_width
+}
+
+// The bit at which its berth starts, after its position and how far it runs.
+pub inline fn Layout.berth_start(self, number: Int) -> Int {
+  proved require 0 <= number, number * @string_width <= 8 * @size
+
+  @record_start(number) + 2 * (@position_width + @delta_width)
+}
+
 pub fn Header.layout(self) -> Layout {
   claim never panics
   claim result.has_room_for_strings(self)
 
-  strings_start = 8 * (plain_header_size + min(@berth_width, 1))
+  strings_start = 8 * header_size(@signature())
   delta_width = bits.width_of(2 * Int(@longest))
   string_width = 2 * (@grid.level + delta_width) + @berth_width
   keys = Table { start: strings_start + @string_count * string_width, width: 2 * @totals.depth }

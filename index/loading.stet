@@ -29,7 +29,7 @@ pub fn load(take bytes: List<u8>) -> Image fails Damaged {
     damage_shows(result, sent)
   }
 
-  signature = bytes.le32(0) else fail :not_an_index
+  signature = bytes.le32(layout.signature_at) else fail :not_an_index
   if signature != layout.plain_signature and signature != layout.berths_signature {
     fail :not_an_index
   }

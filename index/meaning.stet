@@ -27,6 +27,7 @@ pub spec fn Image.gear_at(self, number: Int) -> Gear {
   Gear { string: @recorded(number), berth: min(@berth_at(number), widest_berth) }
 }
 
+// This and `fields_at` work out their own positions, so that they check the Layout's methods.
 spec fn berth_field(bytes: [u8], header: Header, places: Layout, number: Int) -> Int {
   position_at = places.strings_start + number * places.string_width
   bits.field(

@@ -132,7 +132,7 @@ fn seal(edit bytes: List<u8>, signature: u32) {
   claim is_sealed(bytes, signature), bytes.size == old bytes.size
   claim bytes[layout.checked_from..] == (old bytes)[layout.checked_from..]
 
-  bytes.store_le32(0, signature)
+  bytes.store_le32(layout.signature_at, signature)
   bytes.store_le32(layout.checksum_at, checksum(bytes))
 }
 
