@@ -122,7 +122,7 @@ pub fn Header.read(bytes: [u8]) -> Header? {
     bits.field(bytes, 8 * at, 8) == bytes[at]
   }
 
-  harbor = Grid {
+  grid = Grid {
     west: i32.wrap(bytes.load_le32(west_at)),
     south: i32.wrap(bytes.load_le32(south_at)),
     level: try Level.of(bytes[level_at]),
@@ -132,7 +132,7 @@ pub fn Header.read(bytes: [u8]) -> Header? {
   square_count = bytes.load_le32(square_count_at)
   list_bits = bytes.load_le32(list_bits_at)
   depth = bytes[depth_at]
-  if depth > harbor.deepest() or not (1 <= square_count <= 1 << (2 * Int(depth))) { return none }
+  if depth > grid.deepest() or not (1 <= square_count <= 1 << (2 * Int(depth))) { return none }
 
   // Each string is in a list. Without this, a few bytes could stand for billions of strings.
   if string_count > list_bits { return none }
@@ -141,13 +141,7 @@ pub fn Header.read(bytes: [u8]) -> Header? {
   signature = bytes.load_le32(signature_at)
   berth_width =
     try BerthWidth.of(if signature == berths_signature { bytes[berth_width_at] } else { 0 })
-  header = Header {
-    grid: harbor,
-    longest: bytes.load_le32(longest_at),
-    string_count,
-    totals,
-    berth_width,
-  }
+  header = Header { grid, longest: bytes.load_le32(longest_at), string_count, totals, berth_width }
 
   if header.signature() == signature { header } else { none }
 }

@@ -55,10 +55,10 @@ pub fn load(take bytes: List<u8>) -> Image fails Damaged {
 fn Image.has_valid_strings(self) -> Bool {
   claim result == @strings_are_on_the_grid()
 
-  harbor = @header.grid
+  grid = @header.grid
   for number in 0..@header.string_count {
     (x, y, dx, dy) = @string_fields(number)
-    if not (harbor.has_point(x, y) and harbor.has_point(x + dx, y + dy)) { return false }
+    if not (grid.has_point(x, y) and grid.has_point(x + dx, y + dy)) { return false }
   }
 
   true

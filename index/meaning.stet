@@ -114,8 +114,8 @@ pub spec fn Image.strings_are_on_the_grid(self) -> Bool {
   }
 }
 
-spec fn is_on_grid(harbor: Grid, x: Int, y: Int) -> Bool {
-  harbor.has_spot(Spot { x, y }) and x < 1 << 31 and y < 1 << 31
+spec fn is_on_grid(grid: Grid, x: Int, y: Int) -> Bool {
+  grid.has_spot(Spot { x, y }) and x < 1 << 31 and y < 1 << 31
 }
 
 pub spec fn Image.keys_rise_from_zero(self) -> Bool {

@@ -320,25 +320,25 @@ inline fn starting_squares(image: Image, route: Route) -> [Square; 4]? {
     spots.stays_near_its_box(segment, margin, spot)
   }
 
-  harbor = image.header.grid
-  last = (1 << harbor.level) - 1
-  west = max(segment.west() - margin - harbor.west, 0)
-  east = min(segment.east() + margin - harbor.west, last)
-  south = max(segment.south() - margin - harbor.south, 0)
-  north = min(segment.north() + margin - harbor.south, last)
+  grid = image.header.grid
+  last = (1 << grid.level) - 1
+  west = max(segment.west() - margin - grid.west, 0)
+  east = min(segment.east() + margin - grid.west, last)
+  south = max(segment.south() - margin - grid.south, 0)
+  north = min(segment.north() + margin - grid.south, last)
   if west > east or south > north { return none }
 
   extent = max(east - west, north - south)
-  depth = min(harbor.level - u64(extent).bit_width(), image.header.totals.depth)
-  level = harbor.level - depth
+  depth = min(grid.level - u64(extent).bit_width(), image.header.totals.depth)
+  level = grid.level - depth
   proof spans_two_columns(west, east, level)
   proof spans_two_columns(south, north, level)
 
   // Each spot on the route is in one of two columns, and in one of two rows.
   prove every spot: Spot {
     if is_on_route(image, route, spot) {
-      is_beside_an_end(spot.x - harbor.west, west, east, level)
-        and is_beside_an_end(spot.y - harbor.south, south, north, level)
+      is_beside_an_end(spot.x - grid.west, west, east, level)
+        and is_beside_an_end(spot.y - grid.south, south, north, level)
     }
   }
 
@@ -350,10 +350,10 @@ inline fn starting_squares(image: Image, route: Route) -> [Square; 4]? {
   // So it's in one of the four squares.
   prove every spot: Spot {
     if is_on_route(image, route, spot) {
-      harbor.covers(southwest, spot)
-        or harbor.covers(southeast, spot)
-        or harbor.covers(northwest, spot)
-        or harbor.covers(northeast, spot)
+      grid.covers(southwest, spot)
+        or grid.covers(southeast, spot)
+        or grid.covers(northwest, spot)
+        or grid.covers(northeast, spot)
     }
   }
 

@@ -173,11 +173,11 @@ proof fn corners_are_starts(
 
   require every spot: Spot {
     if is_on_route(image, route, spot) {
-      harbor = image.header.grid
-      harbor.covers(southwest, spot)
-        or harbor.covers(southeast, spot)
-        or harbor.covers(northwest, spot)
-        or harbor.covers(northeast, spot)
+      grid = image.header.grid
+      grid.covers(southwest, spot)
+        or grid.covers(southeast, spot)
+        or grid.covers(northwest, spot)
+        or grid.covers(northeast, spot)
     }
   }
 

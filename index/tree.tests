@@ -11,14 +11,14 @@ test "the leaves cover the grid in key order, and each lists just the strings th
   var rng = random.new(seed)
   for waters in all_waters {
     strings = waters.draw_many(rng.below(300), edit rng)
-    harbor = Grid.around(strings)
+    grid = Grid.around(strings)
     tree = grown(strings, max_squares: rng.between(1, 60))
     var next_key = 0
     for leaf in tree.leaves {
       expect leaf.square.key(tree.totals.depth) == next_key
       next_key += leaf.square.key_count(tree.totals.depth)
       for number, string in strings {
-        expect leaf.numbers.has(u32(number)) == harbor.touches(leaf.square, string)
+        expect leaf.numbers.has(u32(number)) == grid.touches(leaf.square, string)
       }
     }
 
