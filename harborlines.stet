@@ -6,8 +6,13 @@
 
 pub module
 
-// An importer that has this line proves the guards again, and can't use a `proved require` that
-// calls ordinary code, even through a spec function. Only slow/importer.sh shows that mistake.
+// An importer that has this line too proves the package's guards again, by a stricter rule. It
+// can't use a `proved require` that calls ordinary code, even through a spec function. So a few
+// conditions in index/ spell out what a call would say more simply, and their comments point here.
+//
+// The gate passes if you simplify one, but such an importer can no longer be released. Only
+// slow/importer.sh shows that. Run it after you change a `proved require`, a spec function that one
+// uses, anything else whose comment mentions an importer, or README.md's example.
 must not panic
 
 import ./index/berths { are_too_close }

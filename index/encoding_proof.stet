@@ -10,6 +10,8 @@ spec fn describes(header: Header, strings: [Segment], grown: Tree) -> Bool {
     and every string in strings { header.grid.holds(string) }
 }
 
+// Whether the header's fields can hold the string. For an importer's sake, this can't call
+// `extent`, `dx` or `dy` (see the top of harborlines.stet).
 spec fn fits_fields(header: Header, string: Segment) -> Bool {
   header.grid.holds(string)
     and -header.longest <= string.end.x - string.start.x <= header.longest

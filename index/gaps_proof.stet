@@ -35,7 +35,7 @@ spec fn widest_gap(numbers: [u32], count: Int) -> Int {
   if count <= 0 { 1 } else { max(widest_gap(numbers, count - 1), gap(numbers, count - 1)) }
 }
 
-// This can't call bit_width (see the top of harborlines.stet).
+// For an importer's sake, this can't call `bit_width` (see the top of harborlines.stet).
 spec fn width_for(numbers: [u32]) -> Int {
   claim 1 <= result <= 32
 

@@ -84,6 +84,7 @@ pub spec fn Grid.key_of(self, spot: Spot, depth: Int) -> Int {
 
 pub fn Grid.deepest(self) -> Depth { min(@level, depth_limit) }
 
+// For an importer's sake, this can't call `deepest` (see the top of harborlines.stet).
 pub spec fn Grid.can_split(self, square: Square) -> Bool { square.depth < min(@level, depth_limit) }
 
 pub fn Grid.side(self, square: Square) -> Int {

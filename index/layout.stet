@@ -173,6 +173,8 @@ pub data Layout {
 }
 
 // Whether the strings' fields are wide enough for the header's numbers, and end before the padding.
+// Preconditions say this in place of `places == header.layout()`, which an importer couldn't use
+// (see the top of harborlines.stet).
 pub spec fn Layout.has_room_for_strings(self, header: Header) -> Bool {
   @position_width == header.grid.level
     and 2 * header.longest < 1 << @delta_width

@@ -2,7 +2,8 @@
 
 part of image
 
-// The string that has this number. This can't call Segment.new (see the top of harborlines.stet).
+// The string that has this number. For an importer's sake, this can't call `Segment.new` (see the
+// top of harborlines.stet).
 pub spec fn Image.recorded(self, number: Int) -> Segment {
   opaque
 

@@ -39,7 +39,8 @@ pub inline fn find_free(
   find_beside(image, proposed, rule, step, max_distance, spacing)
 }
 
-// The search for a string that has a length.
+// The search for a string that has a length. For an importer's sake, its precondition and
+// `find_around`'s can't call `is_trap` (see the top of harborlines.stet).
 inline fn find_beside(
   image: Image,
   proposed: Segment,

@@ -86,6 +86,9 @@ pub spec fn tile_the_keys(leaves: [Leaf], depth: Depth) -> Bool {
 // tight budget is spent where it saves the most.
 pub fn grow(strings: [Segment], grid: Grid, fits: fn(Totals) -> Bool) -> Tree {
   proved require every string in strings { grid.holds(string) }
+
+  // This says that `Totals.of_one_square(strings.size)` fits a header, without the call, which an
+  // importer couldn't use (see the top of harborlines.stet).
   proved require gaps.prefix_bits + strings.size < 1 << 32
   claim never panics
   claim terminates
@@ -126,6 +129,9 @@ pub fn grow(strings: [Segment], grid: Grid, fits: fn(Totals) -> Bool) -> Tree {
 
     if is_crowded(leaf, strings, grid) and split(leaf, strings, grid) is some(quarters) {
       grown = totals.after_split(leaf, quarters)
+
+      // `build`'s budget already implies this. But to rely on that, a precondition would have to
+      // call `fits`, which an importer couldn't use (see the top of harborlines.stet).
       fits_a_header = grown.square_count < 1 << 32 and grown.list_bits < 1 << 32
       if fits_a_header and fits(grown) {
         totals = grown

@@ -2,7 +2,8 @@
 # Releases and runs README.md's example in a project of its own, with `must not panic` and without,
 # and then ashore.stet and aboard.stet, which have that line.
 # An importer has neither the saved proofs nor this folder's cache, and proves the package's guards
-# by stricter rules, so a proof that passes here can still fail there.
+# by stricter rules, so a proof that passes here can still fail there. The top of harborlines.stet
+# says when to run this.
 set -e
 package=$(cd "$(dirname "$0")/.." && pwd)
 scratch=$(mktemp -d)
