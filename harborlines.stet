@@ -1,8 +1,9 @@
-// Tells a small chart plotter which strings of lobster traps a new string would cross.
+// Tells a small chart plotter which strings of lobster traps a new string would cross or lie too
+// close to, and finds a parallel shift that's free of them.
 //
 // A string is a straight segment, and its number is its position in the list that the chart was
-// built from. The strings and a linear quadtree of them are packed into one run of bytes, which
-// queries read in place.
+// built from. The strings, their berths and a linear quadtree of them are packed into one run of
+// bytes, which queries read in place.
 
 pub module
 
@@ -16,6 +17,7 @@ pub module
 must not panic
 
 import ./index/berths { are_too_close }
+import ./index/gaps
 import ./index/geometry { share_a_point }
 import ./index/image { Image, is_damaged_copy }
 import ./index/marks
@@ -162,10 +164,7 @@ pub fn Chart.crossings(self, proposed: Segment) -> List<u32> {
 }
 
 inline fn Chart.blockers(self, proposed: Segment, rule: search.Rule) -> List<u32> {
-  claim every j in 0..result.size {
-    every i in 0..j { result[i] < result[j] }
-  }
-
+  claim gaps.is_rising(result)
   claim search.are_blockers(@image, proposed, rule, result)
   claim every number in 0..@image.header.string_count {
     if @is_complete() and search.blocks(@image.gear_at(number), proposed, rule) {
@@ -196,12 +195,13 @@ pub fn Chart.is_clear(self, proposed: Segment) -> Bool {
   search.find_blocker(@image, proposed, :cross_nothing) is none
 }
 
-// The nearest clear place for the proposed string, or none if every shift that's tried is blocked.
+// The first place that's tried where the proposed string is clear, or none if there isn't one.
 // It tries the string where it is, and then each multiple of step up to max_distance, to starboard
 // and then to port. A shift is at right angles to the string, rounded to whole coordinates.
 // A single trap goes east, west, north and then south, so its distance doesn't name its direction.
 // With a spacing, each shift, even one of 0, is moved to start at the nearest mark, and is tested
-// there. A mark is a point whose x and y are both multiples of the spacing.
+// there, so a place that's tried later may be nearer than the answer. A mark is a point whose x and
+// y are both multiples of the spacing.
 pub fn Chart.find_clear_shift(
   self,
   proposed: Segment,
@@ -275,9 +275,9 @@ pub fn Chart.keeps_berth(self, proposed: Segment, berth: Berth) -> Bool {
   search.find_blocker(@image, proposed, :keep_berth(berth)) is none
 }
 
-// The nearest place where the proposed string keeps its berth, or none. It tries the same shifts as
-// `find_clear_shift`, in the same order and on the same marks. The berth may reach outside the
-// range of coordinates.
+// The first place that's tried where the proposed string keeps its berth, or none. It tries the
+// same shifts as `find_clear_shift`, in the same order and on the same marks. The berth may reach
+// outside the range of coordinates.
 pub fn Chart.find_shift_with_berth(
   self,
   proposed: Segment,

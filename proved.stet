@@ -6,7 +6,7 @@ import ./harborlines {
   load,
 }
 import ./index/berths { are_too_close }
-import ./index/geometry { Fractions, share_a_point }
+import ./index/geometry { share_a_point }
 import ./index/neighbors { has_no_repeats }
 import ./index/shifts { Aim, Way, how_far_to_starboard, placed, shifted, skips_no_place }
 

@@ -1,6 +1,7 @@
 // Describes the strings that a proposed one is too close to, and puts them in order.
 
 import ./berths { Gear, gap_between, is_gap }
+import ./gaps
 import ./geometry { Segment, share_a_point }
 import ./image { Image }
 import ./search
@@ -34,10 +35,7 @@ pub spec fn has_no_repeats(neighbors: [Neighbor]) -> Bool {
 pub fn report(image: Image, mine: Gear, numbers: [u32]) -> List<Neighbor> {
   proved require image.is_well_formed()
   proved require search.are_blockers(image, mine.string, :keep_berth(mine.berth), numbers)
-  proved require every j in 0..numbers.size {
-    every i in 0..j { numbers[i] < numbers[j] }
-  }
-
+  proved require gaps.is_rising(numbers)
   claim never panics
   claim every i in 1..result.size { is_reported_before(result[i - 1], result[i]) }
   claim has_no_repeats(result)

@@ -1,5 +1,5 @@
 import codec
-import harborlines { Chart, Gear, Segment, TooLarge, build, build_with_berths, load }
+import harborlines { Gear, Segment, TooLarge, build, build_with_berths, load }
 import random
 import ./charts { least_room, roomy, with_new_checksum }
 import ./plain
