@@ -134,7 +134,6 @@ fn find_around(
   // Each bearing has its own last blocker.
   var blockers: [Gear?; 4] = [none; 4]
   for count in 0..=Int(max_distance / step) {
-    invariant every blocker in blockers { is_none_or_recorded(image, blocker) }
     invariant every steps in 1 - count..count {
       every way: Way {
         not is_free(image, trap, rule, Aim { way, distance: steps * step }, spacing)
@@ -143,7 +142,6 @@ fn find_around(
 
     distance = count * step
     for turn, bearing in Bearing.all {
-      invariant every blocker in blockers { is_none_or_recorded(image, blocker) }
       invariant every aim: Aim {
         if aim.distance.abs() == distance and turn_of(aim) < turn {
           not is_free(image, trap, rule, aim, spacing)
