@@ -109,7 +109,8 @@ inline fn find_beside(
   none
 }
 
-// The ways that a single trap goes, in the order that they're tried. Its distance has the sign.
+// The ways that a single trap goes, in the order that they're tried. The sign is for the distance
+// that's reported, which is positive to the east and the north.
 table Bearing | dx: Unit | dy: Unit | sign: Unit {
   east        | 1        | 0        | 1
   west        | -1       | 0        | -1
